@@ -1,0 +1,65 @@
+type Dip = Degrees where 0 <= it <= 90
+type Bearing = Degrees where 0 <= it <= 360
+type Slip = Metres where 0 <= it <= 1000
+
+const origin = Place { x: 0, y: 0, z: 0 }
+
+fn is_near(a: Point, b: Point) -> Bool { (a - b).length() < 1e-9 }
+
+test "a plane descends toward its bearing" {
+  plane = Plane(origin, Slope { dip: 45, toward: 90 })
+  expect is_above(vec3(10.0, 7.0, -9.99), plane)
+  expect not is_above(vec3(10.0, 7.0, -10.0), plane)
+  expect not is_above(vec3(-10.0, 7.0, 9.99), plane)
+}
+
+test "the upper side of a vertical plane is the one that it dips toward" {
+  plane = Plane(origin, Slope { dip: 90, toward: 180 })
+  expect is_above(vec3(3.0, -0.01, 5.0), plane)
+  expect not is_above(vec3(3.0, 0.0, 5.0), plane)
+}
+
+test "a point on a plane is never above it, anywhere on the map" (
+  x: Length,
+  y: Length,
+  dip: Dip,
+  toward: Bearing,
+  down: i16,
+  along: i16,
+) {
+  through = Place { x, y, z: 100 }
+  slope = Slope { dip, toward }
+  point = through.point() + slope.downhill().scale(F64(down)) + slope.leftward().scale(F64(along))
+  expect not is_above(point, Plane(through, slope))
+}
+
+test "a tilt lowers the side that it's toward, and leaves its hinge alone" {
+  tilt = Tilt(Place { x: 0, y: 0, z: 50 }, Slope { dip: 30, toward: 90 })
+  expect is_near(tilt.undo(vec3(75.0.sqrt(), 4.0, 45.0)), vec3(10.0, 4.0, 50.0))
+  expect is_near(tilt.undo(vec3(0.0, 99.0, 50.0)), vec3(0.0, 99.0, 50.0))
+}
+
+test "each sense of fault slides the upper side its own way" {
+  (sense, before) = each(
+    (Sense.normal, vec3(-(75.0.sqrt()), 0.0, 25.0)),
+    (Sense.reverse, vec3(75.0.sqrt(), 0.0, 15.0)),
+    // Seen from the west, the east side has moved left, which is north.
+    (Sense.left, vec3(0.0, -10.0, 20.0)),
+    (Sense.right, vec3(0.0, 10.0, 20.0)),
+  )
+  fault = Fault(origin, Slope { dip: 30, toward: 90 }, sense, 10)
+  expect is_near(fault.undo(vec3(0.0, 0.0, 20.0)), before)
+  expect fault.undo(vec3(0.0, 0.0, -20.0)) == vec3(0.0, 0.0, -20.0)
+  expect fault.undo(origin.point()) == origin.point()
+}
+
+test "a fault slides along its plane, so it opens no gap" (
+  dip: Dip,
+  toward: Bearing,
+  sense: Sense,
+  distance: Slip,
+) {
+  fault = Fault(origin, Slope { dip, toward }, sense, distance)
+  expect fault.slip.dot(fault.plane.upward).abs() < 1e-9
+  expect (fault.slip.length() - F64(distance)).abs() < 1e-9
+}
