@@ -1,0 +1,100 @@
+// A history is a list of events, oldest first. Before the first, everywhere is empty.
+import ./geometry { Fault, Plane, Point, Tilt, is_above }
+
+pub type Event =
+  | deposit(rock: Text, top: Plane)  // fills every empty place that isn't above `top`
+  | erosion(surface: Plane)          // empties every place above `surface`
+  | tilt(Tilt)
+  | fault(Fault)
+
+// Returns where a point was just before the event.
+pub fn Event.undo(self, point: Point) -> Point {
+  match self {
+    :tilt(tilt) => tilt.undo(point)
+    :fault(fault) => fault.undo(point)
+    :deposit(_, _) | :erosion(_) => point
+  }
+}
+
+// Returns true if the event lays rock at this point, provided that it's empty.
+pub fn Event.reaches(self, point: Point) -> Bool {
+  self is :deposit(_, top) and not is_above(point, top)
+}
+
+// Returns true if the event takes away whatever is at this point.
+pub fn Event.removes(self, point: Point) -> Bool {
+  self is :erosion(surface) and is_above(point, surface)
+}
+
+// What a history means: how its newest event changes the ground that the older ones left.
+pub spec fn bed_after(events: [Event], point: Point) -> Int? {
+  claim if result is some(bed) { 0 <= bed < events.size and events[bed] is :deposit(_, _) }
+
+  newest = events.last() else return none
+  older = events[..events.size - 1]
+  match newest {
+    :deposit(_, top) => match bed_after(older, point) {
+      some(bed) => bed
+      none => if is_above(point, top) { none } else { older.size }
+    }
+    :erosion(surface) => if is_above(point, surface) { none } else { bed_after(older, point) }
+    :tilt(tilt) => bed_after(older, tilt.undo(point))
+    :fault(fault) => bed_after(older, fault.undo(point))
+  }
+}
+
+// Returns the index of the deposit that made the rock at a point, or none if the point is empty.
+pub fn bed_at(events: [Event], today: Point) -> Int? {
+  claim result == bed_after(events, today)
+
+  var point = today
+  var bed: Int? = none
+  for index, event in reverse events {
+    invariant bed_after(events, today) == (bed_after(events[..index], point) else bed)
+
+    if event.removes(point) { break }
+
+    // A deposit only fills what's empty, so an older one that reaches the point still wins.
+    if event.reaches(point) { bed = index }
+    point = event.undo(point)
+  }
+
+  bed
+}
+
+// Returns the name of the rock at a point, or none if the point is empty.
+pub fn rock_at(events: [Event], point: Point) -> Str? {
+  claim never panics
+  claim match bed_after(events, point) {
+    some(bed) => events[bed] is :deposit(rock, _) and result == some(rock)
+    none => result is none
+  }
+
+  bed = try bed_at(events, point)
+  :deposit(rock, _) = events[bed] else never
+  rock
+}
+
+// An event never moves or cuts rock that formed after it. Wherever the older events left no rock
+// of their own, the ground is just what the newer ones would have made with no past at all.
+pub proof fn older_events_leave_newer_rock_alone(events: [Event], split: Int, point: Point) {
+  require 0 <= split <= events.size
+
+  claim match bed_after(events, point) {
+    some(bed) => bed < split or bed_after(events[split..], point) == some(bed - split)
+    none => bed_after(events[split..], point) is none
+  }
+}
+
+// A new bed never replaces rock that's already there, and leaves no hollow below its top.
+pub proof fn deposits_only_fill(events: [Event], rock: Text, top: Plane, point: Point) {
+  spec after = bed_after(events + [:deposit(rock, top)], point)
+  claim if bed_after(events, point) is some(bed) { after == some(bed) }
+  claim if not is_above(point, top) { after is not none }
+}
+
+// Erosion never adds rock or changes it.
+pub proof fn erosion_only_removes(events: [Event], surface: Plane, point: Point) {
+  spec after = bed_after(events + [:erosion(surface)], point)
+  claim after is none or after == bed_after(events, point)
+}

@@ -1,0 +1,52 @@
+import vectors { vec3 }
+import ./geometry { Metres, Place, Slope, level }
+
+fn level_at(z: Metres) -> Plane { Plane(Place { x: 0, y: 0, z }, level) }
+
+fn rock_on_line(events: [Event], x: F64, z: F64) -> Str {
+  rock_at(events, vec3(x, 0.0, z)) else "empty"
+}
+
+fn two_beds() -> List<Event> {
+  [:deposit("shale", level_at(0)), :deposit("lime", level_at(10))]
+}
+
+// Drops everything east of x = 0 by 4 metres.
+fn step_down() -> Event {
+  :fault(Fault(Place { x: 0, y: 0, z: 0 }, Slope { dip: 90, toward: 90 }, :normal, 4))
+}
+
+expect rock_on_line([], 0.0, 0.0) == "empty"
+
+test "beds stack up, and a contact belongs to the bed below" {
+  (z, rock) =
+    each((-1e6, "shale"), (0.0, "shale"), (0.01, "lime"), (10.0, "lime"), (10.01, "empty"))
+  expect rock_on_line(two_beds(), 5.0, z) == rock
+}
+
+test "a fault offsets older beds, and a later bed fills its step" {
+  events = two_beds() + [step_down(), :deposit("clay", level_at(8))]
+  expect rock_on_line(events, -1.0, -1.0) == "shale"
+  expect rock_on_line(events, 1.0, -1.0) == "lime"
+  expect rock_on_line(events, -1.0, 7.0) == "lime"
+  expect rock_on_line(events, 1.0, 7.0) == "clay"
+  expect rock_on_line(events, 1.0, 8.01) == "empty"
+}
+
+test "erosion cuts older beds, and a later bed takes their place" {
+  events = two_beds() + [:erosion(level_at(3)), :deposit("clay", level_at(5))]
+  (z, rock) = each((3.0, "lime"), (3.01, "clay"), (5.0, "clay"), (7.0, "empty"))
+  expect rock_on_line(events, 0.0, z) == rock
+}
+
+test "tilting there and back leaves every contact where it was" {
+  pivot = Place { x: 13, y: 7, z: 2 }
+  events = two_beds() + [
+    :tilt(Tilt(pivot, Slope { dip: 17, toward: 33 })),
+    :tilt(Tilt(pivot, Slope { dip: 17, toward: 213 })),
+  ]
+  for x in -100..100 {
+    expect rock_on_line(events, F64(x), 0.0) == "shale"
+    expect rock_on_line(events, F64(x), 0.01) == "lime"
+  }
+}
