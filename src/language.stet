@@ -1,0 +1,150 @@
+// Reads a history from its text. README.md describes the language.
+import ./geometry { Degrees, Fault, Metres, Place, Plane, Sense, Slope, Tilt, level }
+import ./history { Event }
+import ./words { Line, Mistake, read_lines }
+
+pub data History { events: List<Event> }
+
+// The word for a place with no rock, which is why no rock may have it as a name.
+pub const empty = "empty"
+
+// What the events so far have left for the next bed to rest on.
+type Floor =
+  | uneven
+  | planed(Metres)  // there's no rock above this level, though there may be hollows below it
+  | filled(Metres)  // there's no hollow below this level, though there may be hills above it
+
+pub fn read_history(text: Str) -> History {
+  var lines = read_lines(text), events = List<Event>(), floor = Floor.uneven
+  for edit line in lines {
+    event = read_event(edit line, edit floor)
+    line.finish()
+    if events.is_empty() and event is not :deposit(_, _) {
+      fail line.mistake("a history is written oldest first, so it has to begin with a deposit")
+    }
+
+    events.push(event)
+  }
+
+  if events.is_empty() {
+    fail Mistake { line_number: 1, message: "the history has no events" }
+  }
+
+  History { events }
+}
+
+type Verb = deposit | erode | tilt | fault
+
+fn read_event(edit line: Line, edit floor: Floor) -> Event {
+  match line.read("deposit, erode, tilt or fault", word => Verb.from_name(word)) {
+    :deposit => read_deposit(edit line, edit floor)
+    :erode => read_erosion(edit line, edit floor)
+    :tilt => {
+      floor = :uneven
+      :tilt(read_tilt(edit line))
+    }
+    :fault => {
+      floor = :uneven
+      :fault(read_fault(edit line))
+    }
+  }
+}
+
+// deposit ROCK to Z
+// deposit ROCK THICKNESS thick
+fn read_deposit(edit line: Line, edit floor: Floor) -> Event {
+  rock = line.read("a rock's name", word => if word == empty { none } else { Text(word) })
+  top: Metres = if line.accept("to") {
+    line.length("an elevation")
+  } else {
+    thickness = read_positive(edit line, "\"to\" or a thickness")
+    line.keyword("thick")
+    (:planed(base) | :filled(base)) = floor else fail line.mistake(
+      "there's no level ground to measure a thickness from, so write \"deposit {rock} to ELEVATION\""
+    )
+    base + thickness
+  }
+
+  if floor is :filled(full) and top <= full {
+    fail line.mistake("this lays no rock, since the ground is already filled up to {full}")
+  }
+
+  floor = :filled(top)
+  :deposit(rock, level_plane(top))
+}
+
+// erode to Z
+// erode dip ANGLE toward BEARING through X Y Z
+fn read_erosion(edit line: Line, edit floor: Floor) -> Event {
+  if line.accept("to") {
+    z = line.length("an elevation")
+    floor = match floor {
+      :uneven => :planed(z)
+      :planed(before) => :planed(min(before, z))
+      :filled(before) => :filled(min(before, z))
+    }
+
+    return :erosion(level_plane(z))
+  }
+
+  if not line.accept("dip") { fail line.expected("\"to\" or \"dip\"") }
+  slope = read_slope(edit line, max_dip: 90)
+  line.keyword("through")
+  floor = :uneven
+  :erosion(Plane(line.place(), slope))
+}
+
+// tilt ANGLE toward BEARING about X Y Z
+fn read_tilt(edit line: Line) -> Tilt {
+  slope = read_slope(edit line, max_dip: 180)  // Past 90, the beds are overturned.
+  line.keyword("about")
+  Tilt(line.place(), slope)
+}
+
+// fault SENSE SLIP dip ANGLE toward BEARING through X Y Z
+fn read_fault(edit line: Line) -> Fault {
+  sense = line.read("normal, reverse, left or right", word => Sense.from_name(word))
+  distance = read_positive(edit line, "a slip")
+  line.keyword("dip")
+  slope = read_slope(edit line, max_dip: 90)
+  line.keyword("through")
+  Fault(line.place(), slope, sense, distance)
+}
+
+fn read_positive(edit line: Line, wanted: Str) -> Metres {
+  metres = line.length(wanted)
+  if metres <= 0 {
+    fail line.mistake("a thickness or a slip has to be more than 0")
+  }
+
+  metres
+}
+
+fn read_slope(edit line: Line, max_dip: Int) -> Slope {
+  dip = line.read(
+    "an angle from 0 to {max_dip}, with at most two decimals",
+    word => parse_angle(word, max_dip),
+  )
+  line.keyword("toward")
+  toward = line.read("a bearing from 0 to 360, or one such as NE", word => parse_bearing(word))
+  Slope { dip, toward }
+}
+
+fn parse_angle(word: Str, most: Int) -> Degrees? {
+  angle = try Degrees.read(word)
+  if 0 <= angle <= Degrees(most) { angle } else { none }
+}
+
+const compass_points: List<Text> = [
+  "N", "NNE", "NE", "ENE", "E", "ESE", "SE", "SSE", "S", "SSW", "SW", "WSW", "W", "WNW", "NW",
+  "NNW",
+]
+
+const compass_step: Degrees = 22.5
+
+fn parse_bearing(word: Str) -> Degrees? {
+  steps = compass_points.find_where(name => name == word) else return parse_angle(word, 360)
+  compass_step * steps
+}
+
+fn level_plane(z: Metres) -> Plane { Plane(Place { x: 0, y: 0, z }, level) }

@@ -1,0 +1,112 @@
+import tasks
+import ./history { rock_at }
+
+fn rock(text: Str, x: Metres, y: Metres, z: Metres) -> Text {
+  events = read_history(text).events
+  rock_at(events, Place { x, y, z }.point()) else "empty"
+}
+
+fn refusal(text: Str) -> Text {
+  _ = read_history(text) catch e { return "{e.line_number}: {e.message}" }
+  "accepted"
+}
+
+const base = "deposit a to 10\n"
+const tilted = "deposit a to 10\ntilt 45 toward E about 0 0 10\n"
+
+test "a thickness is measured from the last level surface" {
+  (before, top): (Str, Metres) = each(
+    (base, 12),
+    ("deposit a to 10\ndeposit c 1.5 thick\n", 13.5),
+    ("deposit a to 10\nerode to 4\n", 6),
+    ("deposit a to 10\nerode to 50\n", 12),
+    ("{tilted}erode to 4\nerode to 7\n", 6),
+    ("{tilted}erode to 4\ndeposit c to -3\n", -1),
+  )
+  expect rock("{before}deposit b 2 thick", 100, 0, top) == "b"
+  expect rock("{before}deposit b 2 thick", 100, 0, top + 0.01) == "empty"
+}
+
+test "erosion can slope" {
+  text = "{base}erode dip 45 toward S through 0 5 0"
+  expect rock(text, 0, 0, -5) == "a"
+  expect rock(text, 0, 0, -4.99) == "empty"
+}
+
+test "a tilt past 90 overturns the beds" {
+  text = "{base}deposit b 5 thick\ntilt 180 toward N about 0 0 10"
+  (z, name): (Metres, Str) = each((4.99, "empty"), (5, "b"), (9.99, "b"), (10, "a"))
+  expect rock(text, 0, 3, z) == name
+}
+
+test "a compass point is the same as its bearing" {
+  (point, bearing) =
+    each(("N", "360"), ("NNE", "22.5"), ("E", "090"), ("SW", "225"), ("NNW", "337.5"))
+  expect read_history("{base}tilt 5 toward {point} about 1 2 3")
+    == read_history("{base}tilt 5 toward {bearing} about 1 2 3")
+}
+
+test "a history that can't be what was meant is refused" {
+  expect refusal("# nothing") == "1: the history has no events"
+  expect refusal("\nerode to 5\ndeposit a to 9")
+    == "2: a history is written oldest first, so it has to begin with a deposit"
+  expect refusal("{base}deposit b to 10")
+    == "2: this lays no rock, since the ground is already filled up to 10.00"
+  expect refusal("{tilted}deposit b 2 thick")
+    == `3: there's no level ground to measure a thickness from, so write "deposit b to ELEVATION"`
+}
+
+test "only level ground can take a thickness" {
+  event = each("fault left 1 dip 90 toward N through 0 0 0", "erode dip 1 toward N through 0 0 0")
+  expect refusal("{base}{event}\ndeposit b 2 thick").starts_with("3: there's no level ground")
+}
+
+test "a mistyped line is refused with its number" {
+  (line, message) = each(
+    ("fold 3", `expected deposit, erode, tilt or fault, but found "fold"`),
+    ("deposit empty to 20", `expected a rock's name, but found "empty"`),
+    ("deposit b 2", `expected "thick", but found the end of the line`),
+    ("deposit b 0 thick", "a thickness or a slip has to be more than 0"),
+    ("deposit b to 20 m", `expected the end of the line, but found "m"`),
+    ("erode 5", `expected "to" or "dip", but found "5"`),
+    ("erode dip 91", `expected an angle from 0 to 90, with at most two decimals, but found "91"`),
+    ("tilt -1", `expected an angle from 0 to 180, with at most two decimals, but found "-1"`),
+    ("tilt 5 toward 361", `expected a bearing from 0 to 360, or one such as NE, but found "361"`),
+    ("fault thrust 3", `expected normal, reverse, left or right, but found "thrust"`),
+    ("fault normal -3", "a thickness or a slip has to be more than 0"),
+  )
+  expect refusal("{base}{line}") == "2: {message}"
+}
+
+const every_statement = """
+  deposit a to 10
+  deposit b 2.5 thick
+  tilt 12 toward NE about 1 2 3
+  fault normal 4 dip 60 toward 270 through 4 5 6
+  erode dip 3 toward S through 7 8 9
+  erode to 5
+  """
+
+test "a line with a word missing, or one too many, is refused" {
+  lines = every_statement.lines()
+  index = each(0..6)
+  before = lines[..index].map(line => "{line}\n").join("")
+  words = lines[index].words().list()
+  for position in 0..words.size {
+    var fewer = copy words, more = copy words
+    _ = fewer.remove(position)
+    more.insert(position, "7")
+    expect refusal(before + fewer.join(" ")).starts_with("{index + 1}: ")
+    expect refusal(before + more.join(" ")).starts_with("{index + 1}: ")
+  }
+}
+
+test "damaged text is read or refused, and never crashes the reader" (
+  position: u16,
+  new_byte: u8?,
+) {
+  var input = copy every_statement.bytes
+  index = Int(position) % input.size
+  if new_byte is some(byte) { input[index] = byte } else { input.truncate(index) }
+  _ = tasks.isolated(limits: tasks.Limits { cpu: :total(1s) }, () => refusal(input.utf8_lossy()))
+}
