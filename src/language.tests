@@ -1,5 +1,7 @@
 import tasks
+import vectors { vec3 }
 import ./history { rock_at }
+import ./model { Spot, Step, history_text, run_forward }
 
 fn rock(text: Str, x: Metres, y: Metres, z: Metres) -> Text {
   events = read_history(text).events
@@ -109,4 +111,15 @@ test "damaged text is read or refused, and never crashes the reader" (
   index = Int(position) % input.size
   if new_byte is some(byte) { input[index] = byte } else { input.truncate(index) }
   _ = tasks.isolated(limits: tasks.Limits { cpu: :total(1s) }, () => refusal(input.utf8_lossy()))
+}
+
+test "tracing backward finds what running the history forward put there" (
+  steps: List<Step>,
+  starts: List<Spot>,
+) {
+  events = read_history(history_text(steps)).events
+  for start in starts {
+    (grain, content) = run_forward(steps, start)
+    expect (rock_at(events, vec3(grain.x, grain.y, grain.z)) else "empty") == content
+  }
 }

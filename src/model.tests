@@ -1,0 +1,145 @@
+// Generated histories, and a model that runs them forward. The model shares no code with the
+// program: it follows one grain of rock from its birth to today, by textbook trigonometry.
+import ./geometry { Metres, Place }
+
+// The ranges are small so that events overlap, and points often fall exactly on boundaries.
+pub type Small = Int where -12 <= it <= 12
+pub type Amount = Int where 1 <= it <= 6
+pub type Dip = Int where 0 <= it <= 90
+pub type Bearing = Int where 0 <= it <= 360
+
+pub data Spot { x: Small, y: Small, z: Small }
+pub data Surface { dip: Dip, toward: Bearing, through: Spot }
+pub type Rock = shale | chalk | marl
+pub type Slide = normal | reverse | left | right
+
+pub type Step =
+  | deposit(Rock, Amount)
+  | erode(Small)
+  | bevel(Surface)
+  | tilt(Surface, is_overturned: Bool)
+  | fault(Slide, Amount, Surface)
+
+pub fn Spot.place(self) -> Place { Place { x: Metres(@x), y: Metres(@y), z: Metres(@z) } }
+
+// The first deposit is always granite, up to this level.
+const basement_top = -4
+
+// Each deposit's top is above that of a deposit or a level erosion just before it.
+fn deposit_top(steps: [Step], index: Int) -> Int {
+  var top = basement_top
+  for step in steps[..=index] {
+    match step {
+      :deposit(_, rise) => top += rise
+      :erode(z) => top = min(top, z)
+      else => top = basement_top
+    }
+  }
+
+  top
+}
+
+fn Surface.words(self, dip: Int, preposition: Str) -> Text {
+  "{dip} toward {@toward} {preposition} {@through.x} {@through.y} {@through.z}"
+}
+
+fn tilt_angle(hinge: Surface, is_overturned: Bool) -> Int {
+  if is_overturned { hinge.dip + 90 } else { hinge.dip }
+}
+
+pub fn history_text(steps: [Step]) -> Text {
+  var text = "deposit granite to {basement_top}\n"
+  for index, step in steps {
+    text += match step {
+      :deposit(rock, _) => "deposit {rock.name} to {deposit_top(steps, index)}\n"
+      :erode(z) => "erode to {z}\n"
+      :bevel(plane) => "erode dip {plane.words(plane.dip, "through")}\n"
+      :tilt(hinge, is_overturned) =>
+        "tilt {hinge.words(tilt_angle(hinge, is_overturned), "about")}\n"
+      :fault(slide, slip, plane) =>
+        "fault {slide.name} {slip} dip {plane.words(plane.dip, "through")}\n"
+    }
+  }
+
+  text
+}
+
+pub data Grain { x: F64, y: F64, z: F64 }
+
+// A grain's position from a surface's own point: along its bearing, to the right of that, and up.
+data Offset { ahead: F64, right: F64, up: F64 }
+
+fn sin(degrees: Int) -> F64 { F64(degrees).to_radians().sin() }
+fn cos(degrees: Int) -> F64 { F64(degrees).to_radians().cos() }
+
+fn Surface.offset_of(self, grain: Grain) -> Offset {
+  east = grain.x - F64(@through.x)
+  north = grain.y - F64(@through.y)
+  Offset {
+    ahead: east * sin(@toward) + north * cos(@toward),
+    right: east * cos(@toward) - north * sin(@toward),
+    up: grain.z - F64(@through.z),
+  }
+}
+
+fn Surface.grain_at(self, offset: Offset) -> Grain {
+  Grain {
+    x: F64(@through.x) + offset.ahead * sin(@toward) + offset.right * cos(@toward),
+    y: F64(@through.y) + offset.ahead * cos(@toward) - offset.right * sin(@toward),
+    z: F64(@through.z) + offset.up,
+  }
+}
+
+fn Surface.is_under(self, grain: Grain) -> Bool {
+  offset = @offset_of(grain)
+  offset.ahead * sin(@dip) + offset.up * cos(@dip) > 1e-6
+}
+
+// Returns where a step leaves a grain, or none if it's eroded.
+fn carried(grain: Grain, step: Step) -> Grain? {
+  match step {
+    :deposit(_, _) => grain
+    :erode(z) => if grain.z > F64(z) + 1e-6 { none } else { grain }
+    :bevel(plane) => if plane.is_under(grain) { none } else { grain }
+    :tilt(hinge, is_overturned) => {
+      angle = tilt_angle(hinge, is_overturned)
+      was = hinge.offset_of(grain)
+      hinge.grain_at(Offset {
+        ahead: was.ahead * cos(angle) + was.up * sin(angle),
+        right: was.right,
+        up: was.up * cos(angle) - was.ahead * sin(angle),
+      })
+    }
+    :fault(slide, slip, plane) => {
+      if not plane.is_under(grain) { return grain }
+      (down, right) = match slide {
+        :normal => (F64(slip), 0.0)
+        :reverse => (-F64(slip), 0.0)
+        :left => (0.0, -F64(slip))
+        :right => (0.0, F64(slip))
+      }
+
+      was = plane.offset_of(grain)
+      plane.grain_at(Offset {
+        ahead: was.ahead + down * cos(plane.dip),
+        right: was.right + right,
+        up: was.up - down * sin(plane.dip),
+      })
+    }
+  }
+}
+
+// Follows a place that's at `start` before any step. Returns where the steps carry it, and what it
+// holds by then.
+pub fn run_forward(steps: [Step], start: Spot) -> (Grain, Text) {
+  var grain = Grain { x: F64(start.x), y: F64(start.y), z: F64(start.z) }
+  var content: Text = if start.z <= basement_top { "granite" } else { "empty" }
+  for index, step in steps {
+    if carried(grain, step) is some(moved) { grain = moved } else { content = "empty" }
+    if step is :deposit(rock, _) and content == "empty" {
+      if grain.z <= F64(deposit_top(steps, index)) + 1e-6 { content = rock.name }
+    }
+  }
+
+  (grain, content)
+}
