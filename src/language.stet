@@ -3,7 +3,8 @@ import ./geometry { Degrees, Fault, Metres, Place, Plane, Sense, Slope, Tilt, le
 import ./history { Event }
 import ./words { Line, Mistake, read_lines }
 
-pub data History { events: List<Event> }
+// `lines` has the line that each event was written on.
+pub data History { events: List<Event>, lines: List<Line> } where lines.size == events.size
 
 // The word for a place with no rock, which is why no rock may have it as a name.
 pub const empty = "empty"
@@ -30,7 +31,7 @@ pub fn read_history(text: Str) -> History {
     fail Mistake { line_number: 1, message: "the history has no events" }
   }
 
-  History { events }
+  History { events, lines }
 }
 
 type Verb = deposit | erode | tilt | fault

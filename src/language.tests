@@ -44,8 +44,8 @@ test "a tilt past 90 overturns the beds" {
 test "a compass point is the same as its bearing" {
   (point, bearing) =
     each(("N", "360"), ("NNE", "22.5"), ("E", "090"), ("SW", "225"), ("NNW", "337.5"))
-  expect read_history("{base}tilt 5 toward {point} about 1 2 3")
-    == read_history("{base}tilt 5 toward {bearing} about 1 2 3")
+  expect read_history("{base}tilt 5 toward {point} about 1 2 3").events
+    == read_history("{base}tilt 5 toward {bearing} about 1 2 3").events
 }
 
 test "a history that can't be what was meant is refused" {

@@ -5,12 +5,14 @@ import system
 import ./geometry { Length, Place }
 import ./history { rock_at }
 import ./language { History, empty, read_history }
+import ./tracing
 import ./words { Mistake }
 
 // Finds the rock at any point by undoing a history of geological events, newest first.
 // Lengths are in metres: X runs east, Y runs north and Z is the elevation.
 type Command =
-  | at(history: cli.File, x: Length, y: Length, z: Length)  // name the rock at a point
+  | at(history: cli.File, x: Length, y: Length, z: Length)     // name the rock at a point
+  | trace(history: cli.File, x: Length, y: Length, z: Length)  // follow a point back to its origin
 
 Command is cli.Cli
 
@@ -36,6 +38,7 @@ fn run(command: Command) {
       events = load_history(file).events
       print("{rock_at(events, Place { x, y, z }.point()) else empty}\n")
     }
+    :trace(file, x, y, z) => print(tracing.report(load_history(file), Place { x, y, z }))
   }
 }
 

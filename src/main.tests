@@ -42,3 +42,29 @@ test "a wrong command line exits with 2" with scenarios {
     expect result.exit_code == 2 and result.stdout == ""
   })
 }
+
+test "trace shows each event that's undone, and the one that made the rock" with scenarios {
+  expected = """
+    line  undone                                               x     y      z
+          (today)                                           0.00  0.00  50.00
+      11  erode dip 2 toward E through 0 0 78
+      10  deposit gravel 9 thick
+       9  erode to 66
+       8  fault normal 15 dip 60 toward W through 180 0 50  7.50  0.00  62.99
+       7  tilt 8 toward ESE about 0 0 50                    5.77  0.72  63.83
+       6  deposit sandstone 40 thick
+    oolite, from line 5: deposit oolite 12 thick
+    """
+  with_tool(() => {
+    expect run_command("trace history 0 0 50") == CommandResult { stdout: "{expected}\n" }
+  })
+}
+
+test "trace says why a point is empty" with scenarios {
+  with_tool(() => {
+    write_file("one", "deposit a to 1")
+    expect run_command("trace history 0 0 76").stdout.ends_with("empty, from line 9: erode to 66\n")
+    expect run_command("trace one 0 0 2").stdout
+      .ends_with("empty, since no deposit ever reached it\n")
+  })
+}

@@ -25,6 +25,8 @@ pub fn read_lines(text: Str) -> List<Line> {
   lines
 }
 
+pub fn Line.text(self) -> Text { @words.join(" ") }
+
 pub fn Line.mistake(self, take message: Text) -> Mistake {
   Mistake { line_number: @number, message }
 }
