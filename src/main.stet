@@ -2,6 +2,7 @@
 import cli
 import io
 import system
+import ./borehole
 import ./geometry { Length, Place }
 import ./history { rock_at }
 import ./language { History, empty, read_history }
@@ -13,6 +14,10 @@ import ./words { Mistake }
 type Command =
   | at(history: cli.File, x: Length, y: Length, z: Length)     // name the rock at a point
   | trace(history: cli.File, x: Length, y: Length, z: Length)  // follow a point back to its origin
+  // predict a vertical hole whose collar is at X Y Z
+  | borehole(history: cli.File, x: Length, y: Length, z: Length, depth: HoleDepth)
+
+type HoleDepth = Length where it > 0, "has to be more than 0"
 
 Command is cli.Cli
 
@@ -39,6 +44,10 @@ fn run(command: Command) {
       print("{rock_at(events, Place { x, y, z }.point()) else empty}\n")
     }
     :trace(file, x, y, z) => print(tracing.report(load_history(file), Place { x, y, z }))
+    :borehole(file, x, y, z, depth) => {
+      collar = Place { x, y, z }
+      print(borehole.report(borehole.predict(load_history(file).events, collar, 0, depth), collar))
+    }
   }
 }
 

@@ -68,3 +68,20 @@ test "trace says why a point is empty" with scenarios {
       .ends_with("empty, since no deposit ever reached it\n")
   })
 }
+
+test "borehole lists the intervals from the collar down" with scenarios {
+  expected = """
+     from     to  thickness  top z  rock
+     0.00   1.94       1.94  74.00  empty
+     1.94   8.00       6.06  72.06  gravel
+     8.00  39.85      31.85  66.00  sandstone
+    39.85  41.33       1.48  34.15  oolite
+    41.33  42.04       0.71  32.67  marl
+    42.04  60.00      17.96  31.96  limestone
+    """
+  with_tool(() => {
+    expect run_command("borehole history 170 0 74 60") == CommandResult { stdout: "{expected}\n" }
+    expect run_command("borehole history 170 0 74 0")
+      == refused("DEPTH: has to be more than 0 (see --help)")
+  })
+}
