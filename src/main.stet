@@ -6,6 +6,7 @@ import ./borehole
 import ./geometry { Length, Place }
 import ./history { rock_at }
 import ./language { History, empty, read_history }
+import ./section { Section }
 import ./tracing
 import ./words { Mistake }
 
@@ -16,6 +17,7 @@ type Command =
   | trace(history: cli.File, x: Length, y: Length, z: Length)  // follow a point back to its origin
   // predict a vertical hole whose collar is at X Y Z
   | borehole(history: cli.File, x: Length, y: Length, z: Length, depth: HoleDepth)
+  | section(history: cli.File, Section)  // draw a vertical cross section
 
 type HoleDepth = Length where it > 0, "has to be more than 0"
 
@@ -47,6 +49,15 @@ fn run(command: Command) {
     :borehole(file, x, y, z, depth) => {
       collar = Place { x, y, z }
       print(borehole.report(borehole.predict(load_history(file).events, collar, 0, depth), collar))
+    }
+    :section(file, view) => {
+      section.draw(
+        load_history(file).events,
+        view,
+        text => print(text),
+      ) catch section.TooManyRocks(_) {
+        fail Trouble { message: "the history has more rocks than there are symbols to draw with" }
+      }
     }
   }
 }

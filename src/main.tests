@@ -85,3 +85,23 @@ test "borehole lists the intervals from the collar down" with scenarios {
       == refused("DEPTH: has to be more than 0 (see --help)")
   })
 }
+
+test "section draws between two places" with scenarios {
+  with_tool(() => {
+    result = run_command("section history --from -50 -1 --to 250 -1 --top 80 --bottom -20 --rows 2")
+    expect result.exit_code == 0
+    expect result.stdout.lines()[3..5] == [" 80.00 |", "-20.00 |{"#".repeat(61)}"]
+  })
+}
+
+test "a section needs a width and a height" with scenarios {
+  (options, message) = each(
+    ("--to 0 0 --top 9", "--from and --to have to be different places"),
+    ("--to 5 0 --top 0", "--top has to be above --bottom"),
+    ("--to 5 0 --top 9 --columns 1", "--columns: has to be at least 2"),
+  )
+  with_tool(() => {
+    expect run_command("section history --from 0 0 --bottom 0 {options}")
+      == refused("{message} (see --help)")
+  })
+}
