@@ -1,0 +1,72 @@
+// Reads the logs of the cores that were drilled. README.md describes the format.
+import ./borehole { Depth }
+import ./geometry { Place }
+import ./language { empty }
+import ./words { Line, Mistake, read_lines }
+
+// `rock` is none where the drill met nothing, as in a cavity.
+pub data Logged { from: Depth, to: Depth, rock: Text? } where from < to
+
+// The log is in order of depth, with no overlaps. It has a gap wherever core was lost.
+pub data Core { name: Text, collar: Place, log: List<Logged> }
+
+pub fn read_cores(text: Str) -> List<Core> {
+  var lines = read_lines(text), cores = List<Core>(), headings = Map<Text, Int>()
+  for edit line in lines {
+    if line.accept("core") {
+      core = read_heading(edit line)
+      if headings.get(core.name) is some(earlier) {
+        fail line.mistake("there's already a core named {core.name}, on line {earlier}")
+      }
+
+      headings[core.name] = line.number
+      cores.push(core)
+    } else {
+      if cores.is_empty() { fail line.expected("\"core\"") }
+      edit log = cores[cores.size - 1].log
+      log.push(read_logged(edit line, reached: log.last()?.to else 0))
+    }
+
+    line.finish()
+  }
+
+  // With nothing to compare, a check would pass and mean nothing.
+  if cores.is_empty() {
+    fail Mistake { line_number: 1, message: "the file has no cores" }
+  }
+
+  if cores.first_where(core => core.log.is_empty()) is some(core) {
+    fail Mistake { line_number: headings[core.name], message: "core {core.name} has no intervals" }
+  }
+
+  cores
+}
+
+// core NAME at X Y Z
+fn read_heading(edit line: Line) -> Core {
+  name = line.read("a core's name", word => some(Text(word)))
+  line.keyword("at")
+  Core { name, collar: line.place(), log: [] }
+}
+
+// FROM TO ROCK
+fn read_logged(edit line: Line, reached: Depth) -> Logged {
+  from = read_depth(edit line)
+  to = read_depth(edit line)
+  if from >= to {
+    fail line.mistake("an interval has to end deeper than it starts")
+  }
+
+  if from < reached {
+    fail line.mistake(
+      "this interval starts at {from}, but the one before it goes down to {reached}"
+    )
+  }
+
+  name = line.read("a rock's name", word => some(Text(word)))
+  Logged { from, to, rock: if name == empty { none } else { name } }
+}
+
+fn read_depth(edit line: Line) -> Depth {
+  Depth.of(line.length("a depth")) else fail line.mistake("a depth can't be negative")
+}

@@ -1,0 +1,40 @@
+fn refusal(text: Str) -> Text {
+  _ = read_cores(text) catch e { return "{e.line_number}: {e.message}" }
+  "accepted"
+}
+
+test "a log may have gaps and cavities" {
+  text = "core A at 1 2 3\n  0.5 2 chalk\n  3 4 empty # a cave\ncore B at 0 0 0\n0 1 marl"
+  expect read_cores(text) == [
+    Core {
+      name: "A",
+      collar: Place { x: 1, y: 2, z: 3 },
+      log: [Logged { from: 0.5, to: 2, rock: "chalk" }, Logged { from: 3, to: 4, rock: none }],
+    },
+    Core {
+      name: "B",
+      collar: Place { x: 0, y: 0, z: 0 },
+      log: [Logged { from: 0, to: 1, rock: "marl" }],
+    },
+  ]
+}
+
+test "a mistyped line is refused with its number" {
+  (line, message) = each(
+    ("4.99 6 marl", "this interval starts at 4.99, but the one before it goes down to 5.00"),
+    ("0 1 marl", "this interval starts at 0.00, but the one before it goes down to 5.00"),
+    ("6 6 marl", "an interval has to end deeper than it starts"),
+    ("-1 6 marl", "a depth can't be negative"),
+    ("5 6", "expected a rock's name, but found the end of the line"),
+    ("5 6 blue marl", `expected the end of the line, but found "marl"`),
+    ("core A at 1 1 1", "there's already a core named A, on line 1"),
+    ("core B at 1 1 1", "core B has no intervals"),
+    ("core B 1 1 1", `expected "at", but found "1"`),
+  )
+  expect refusal("core A at 0 0 0\n2 5 chalk\n{line}") == "3: {message}"
+}
+
+test "a file has to begin with a core" {
+  expect refusal("") == "1: the file has no cores"
+  expect refusal("0 1 marl") == `1: expected "core", but found "0"`
+}
