@@ -28,6 +28,12 @@ pub fn predict(events: [Event], collar: Place, from: Depth, to: Depth) -> List<I
   require from < to
 
   claim covers(result, from, to)
+  claim every depth: Metres {
+    if from <= depth < to {
+      any interval in result { interval.from <= depth < interval.to }
+    }
+  }
+
   claim every interval in result {
     every depth: Metres {
       if interval.from <= depth < interval.to {
