@@ -75,6 +75,16 @@ pub fn rock_at(events: [Event], point: Point) -> Str? {
   rock
 }
 
+// Returns the rocks in the order that they were first deposited.
+pub fn rock_names(events: [Event]) -> Set<Text> {
+  var names = Set<Text>()
+  for event in events {
+    if event is :deposit(rock, _) { names.add(rock) }
+  }
+
+  names
+}
+
 // An event never moves or cuts rock that formed after it. Wherever the older events left no rock
 // of their own, the ground is just what the newer ones would have made with no past at all.
 pub proof fn older_events_leave_newer_rock_alone(events: [Event], split: Int, point: Point) {

@@ -3,6 +3,8 @@ import cli
 import io
 import system
 import ./borehole
+import ./checking
+import ./cores { read_cores }
 import ./geometry { Length, Place }
 import ./history { rock_at }
 import ./language { History, empty, read_history }
@@ -17,7 +19,8 @@ type Command =
   | trace(history: cli.File, x: Length, y: Length, z: Length)  // follow a point back to its origin
   // predict a vertical hole whose collar is at X Y Z
   | borehole(history: cli.File, x: Length, y: Length, z: Length, depth: HoleDepth)
-  | section(history: cli.File, Section)  // draw a vertical cross section
+  | section(history: cli.File, Section)        // draw a vertical cross section
+  | check(history: cli.File, cores: cli.File)  // list disagreements with drilled cores
 
 type HoleDepth = Length where it > 0, "has to be more than 0"
 
@@ -39,7 +42,8 @@ fn print(text: Str) {
   io.write_stdout(text) catch e { fail Trouble { message: "the output is incomplete: {e}" } }
 }
 
-fn run(command: Command) {
+// Returns the exit code.
+fn run(command: Command) -> u8 {
   match command {
     :at(file, x, y, z) => {
       events = load_history(file).events
@@ -59,14 +63,18 @@ fn run(command: Command) {
         fail Trouble { message: "the history has more rocks than there are symbols to draw with" }
       }
     }
+    :check(file, cores_file) => {
+      events = load_history(file).events
+      verdict = checking.check(events, load(cores_file, text => read_cores(text)))
+      print(verdict.report)
+      if not verdict.agrees { return 1 }
+    }
   }
+
+  0
 }
 
 fn main() -> u8 {
   command = cli.read<Command>("quarry") catch e { return cli.report(e) }
-  run(command) catch e {
-    return io.report(2, "quarry: {system.unquoted_line(e.message)}")
-  }
-
-  0
+  run(command) catch e { io.report(2, "quarry: {system.unquoted_line(e.message)}") }
 }

@@ -105,3 +105,41 @@ test "a section needs a width and a height" with scenarios {
       == refused("{message} (see --help)")
   })
 }
+
+const example_cores: [u8] = embed "../examples/quarry.cores"
+
+test "check lists the disagreements, and exits with 1" with scenarios {
+  expected = """
+    core   from     to  drilled  predicted
+    BH1   19.80  19.89  oolite   sandstone
+    BH1   36.05  36.10  marl     limestone
+    BH2   44.50  45.70  empty    limestone
+    BH3   28.50  31.39  oolite   sandstone
+
+    4 disagreements, over 4.23 m of the 145.28 m logged in 3 cores.
+    """
+  with_tool(() => {
+    write_file("cores", example_cores)
+    expect run_command("check history cores")
+      == CommandResult { exit_code: 1, stdout: "{expected}\n" }
+  })
+}
+
+test "check exits with 0 if the cores agree, and with 2 if they can't be read" with scenarios {
+  with_tool(() => {
+    write_file("good", "core A at 0 0 70\n0 4 gravel\n4 5 sandstone")
+    write_file("bad", "core A at 0 0 70\n4 0 gravel")
+    expect run_command("check history good")
+      == CommandResult { stdout: "No disagreements in the 5.00 m logged in 1 core.\n" }
+    expect run_command("check history bad")
+      == refused("bad:2: an interval has to end deeper than it starts")
+  })
+}
+
+test "check points out a rock that the history doesn't have" with scenarios {
+  with_tool(() => {
+    write_file("cores", "core A at 0 0 70\n0 1 Gravel\n1 2 empty\n2 3 Gravel")
+    expect run_command("check history cores").stdout
+      .ends_with("1 core.\nThe history never deposits Gravel.\n")
+  })
+}

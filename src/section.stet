@@ -3,7 +3,7 @@
 import cli
 import unicode
 import ./geometry { Length, Metres, Place }
-import ./history { Event, rock_at }
+import ./history { Event, rock_at, rock_names }
 
 pub type GridSize = Int where it >= 2, "has to be at least 2"
 
@@ -63,11 +63,7 @@ fn first_symbols(count: Size) -> List<Char> {
 // Gives each rock its own symbol, in the order that they were first deposited, so that all the
 // sections of one history share a key.
 fn assign_symbols(events: [Event]) -> Map<Text, Char> {
-  var rocks = Set<Text>()
-  for event in events {
-    if event is :deposit(rock, _) { _ = rocks.add(rock) }
-  }
-
+  rocks = rock_names(events)
   symbols = first_symbols(rocks.size)
   var key = Map<Text, Char>()
   for index, rock in rocks.keys() { key[rock] = symbols[index] }
