@@ -1,10 +1,10 @@
 // Predicts what a vertical hole passes through. Depths are measured down from its collar.
 import unicode
-import ./geometry { Length, Metres, Place }
+import ./geometry { Metres, Place, max_length }
 import ./history { Event, rock_at }
 import ./language { empty }
 
-pub type Depth = Length where it >= 0
+pub type Depth = Metres where 0 <= it <= max_length
 
 // An interval includes its top, `from`, but not its bottom, `to`.
 pub data Interval { from: Metres, to: Metres, rock: Text? }

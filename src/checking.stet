@@ -1,6 +1,7 @@
 // Writes the report of a check of all the cores.
 import unicode
-import ./comparison { Disagreement, disagreements }
+import ./borehole { Depth }
+import ./comparison { Disagreement, beyond_tolerance, disagreements }
 import ./cores { Core }
 import ./geometry { Metres }
 import ./history { Event, rock_names }
@@ -8,10 +9,13 @@ import ./language { empty }
 
 pub data Verdict { report: Text, agrees: Bool }
 
-pub fn check(events: [Event], cores: [Core]) -> Verdict {
-  var rows = List<List<Text>>(), disagreeing = Metres(0)
+pub fn check(events: [Event], cores: [Core], tolerance: Depth) -> Verdict {
+  var rows = List<List<Text>>(), disagreeing = Metres(0), tolerated = 0
   for core in cores {
-    for found in disagreements(events, core) {
+    all = disagreements(events, core)
+    listed = beyond_tolerance(all, tolerance)
+    tolerated += all.size - listed.size
+    for found in listed {
       rows.push(row(core, found))
       disagreeing += found.to - found.from
     }
@@ -27,6 +31,10 @@ pub fn check(events: [Event], cores: [Core]) -> Verdict {
     report += unicode.format_table([heading] + rows, [:left, :right, :right])
     count = rows.size.with_noun("disagreement", "disagreements")
     report += "\n{count}, over {disagreeing} m of the {extent}.\n"
+  }
+
+  if tolerated > 0 {
+    report += "That leaves out {tolerated} within the tolerance of {tolerance} m.\n"
   }
 
   // This is most often a misspelling, in one file or the other.

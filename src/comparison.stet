@@ -54,3 +54,16 @@ pub fn disagreements(events: [Event], core: Core) -> List<Disagreement> {
 
   core.log.flat_map(logged => compare(events, core.collar, logged))
 }
+
+// Drops the disagreements that are no thicker than `tolerance`. Those that touch are measured
+// together, so that a thick stretch can't hide by being made of thin beds.
+pub fn beyond_tolerance(in_order: [Disagreement], tolerance: Depth) -> List<Disagreement> {
+  var kept = List<Disagreement>(), start = 0
+  for index, found in in_order {
+    if in_order.get(index + 1) is some(next) and next.from == found.to { continue }
+    if found.to - in_order[start].from > tolerance { kept.extend(in_order[start..=index]) }
+    start = index + 1
+  }
+
+  kept
+}

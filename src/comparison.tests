@@ -3,9 +3,9 @@ import ./language { read_history }
 
 const beds = "deposit a to 0\ndeposit b 10 thick\ndeposit c 10 thick\n"
 
-fn found_in(log: Str) -> List<Text> {
+fn found_in(log: Str, tolerance: Depth = 0) -> List<Text> {
   core = read_cores("core A at 0 0 21\n{log}")[0]
-  disagreements(read_history(beds).events, core).map(found => {
+  beyond_tolerance(disagreements(read_history(beds).events, core), tolerance).map(found => {
     "{found.from} {found.to} {found.drilled else empty}/{found.predicted else empty}"
   })
 }
@@ -19,4 +19,37 @@ test "a logged interval is split wherever the prediction changes" {
 
 test "a cavity is compared, and lost core isn't" {
   expect found_in("2 3 empty\n25 26 a") == ["2.00 3.00 empty/c"]
+}
+
+test "a disagreement as thick as the tolerance is left out, and a thicker one isn't" {
+  expect found_in("1 11.2 c", tolerance: 0.2).is_empty()
+  expect found_in("1 11.21 c", tolerance: 0.2) == ["11.00 11.21 c/b"]
+}
+
+test "thin disagreements that touch are measured together" {
+  expect found_in("2 3 a\n3 4 b\n5 6 a", tolerance: 1.5) == ["2.00 3.00 a/c", "3.00 4.00 b/c"]
+}
+
+// What one centimetre of a log holds, in a hole where the history has only b.
+type Sample = lost | a | b | c
+type Centimetres = Int where 0 <= it <= 4
+
+test "the tolerance matches a model that looks at each centimetre" (
+  samples: List<Sample>,
+  tolerance: Centimetres,
+) {
+  var log = List<Logged>(), expected = List<Metres>()
+  for depth, sample in samples {
+    if sample == :lost { continue }
+    log.push(Logged { from: Metres.units(depth), to: Metres.units(depth + 1), rock: sample.name })
+
+    var top = depth, bottom = depth
+    while samples.get(top) is some(:a | :c) { top -= 1 }
+    while samples.get(bottom) is some(:a | :c) { bottom += 1 }
+    if bottom - top - 1 > tolerance { expected.push(Metres.units(depth)) }
+  }
+
+  core = Core { name: "A", collar: Place { x: 0, y: 0, z: 0 }, log }
+  all = disagreements(read_history("deposit b to 0").events, core)
+  expect beyond_tolerance(all, Metres.units(tolerance)).map(found => found.from) == expected
 }

@@ -7,7 +7,8 @@ pub type Metres = Decimal(2)
 
 // A length or a coordinate that the user gives. The range holds any map grid, and keeps the
 // rounding of floats far below `boundary_width`.
-pub type Length = Metres where -100_000_000 <= it <= 100_000_000
+pub type Length = Metres where -max_length <= it <= max_length
+pub const max_length: Metres = 100_000_000
 
 pub type Degrees = Decimal(2)
 

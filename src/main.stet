@@ -19,12 +19,19 @@ type Command =
   | trace(history: cli.File, x: Length, y: Length, z: Length)  // follow a point back to its origin
   // predict a vertical hole whose collar is at X Y Z
   | borehole(history: cli.File, x: Length, y: Length, z: Length, depth: HoleDepth)
-  | section(history: cli.File, Section)        // draw a vertical cross section
-  | check(history: cli.File, cores: cli.File)  // list disagreements with drilled cores
+  | section(history: cli.File, Section)  // draw a vertical cross section
+  // list disagreements with drilled cores
+  | check(history: cli.File, cores: cli.File, CheckOptions)
 
 type HoleDepth = Length where it > 0, "has to be more than 0"
 
+data CheckOptions {
+  // leave out stretches of disagreement that are no thicker than this
+  tolerance: borehole.Depth = 0,
+}
+
 Command is cli.Cli
+CheckOptions is cli.Cli { tolerance as "--tolerance METRES" }
 
 // Holds the message for the user.
 type Trouble { message: Text }
@@ -63,9 +70,10 @@ fn run(command: Command) -> u8 {
         fail Trouble { message: "the history has more rocks than there are symbols to draw with" }
       }
     }
-    :check(file, cores_file) => {
+    :check(file, cores_file, options) => {
       events = load_history(file).events
-      verdict = checking.check(events, load(cores_file, text => read_cores(text)))
+      cores = load(cores_file, text => read_cores(text))
+      verdict = checking.check(events, cores, options.tolerance)
       print(verdict.report)
       if not verdict.agrees { return 1 }
     }

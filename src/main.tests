@@ -143,3 +143,21 @@ test "check points out a rock that the history doesn't have" with scenarios {
       .ends_with("1 core.\nThe history never deposits Gravel.\n")
   })
 }
+
+test "check says how many disagreements the tolerance left out" with scenarios {
+  with_tool(() => {
+    write_file("cores", example_cores)
+    partly = run_command("check history cores --tolerance 0.1")
+    expect partly.exit_code == 1
+    expect partly.stdout.lines()[4..] == [
+      "2 disagreements, over 4.09 m of the 145.28 m logged in 3 cores.",
+      "That leaves out 2 within the tolerance of 0.10 m.",
+    ]
+    expect run_command("check history cores --tolerance 3") == CommandResult {
+      stdout: "No disagreements in the 145.28 m logged in 3 cores.\n"
+        + "That leaves out 4 within the tolerance of 3.00 m.\n",
+    }
+
+    expect run_command("check history cores --tolerance -1").exit_code == 2
+  })
+}
