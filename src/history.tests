@@ -1,5 +1,5 @@
 import vectors { vec3 }
-import ./geometry { Metres, Place, Slope, level }
+import ./geometry { Degrees, Length, Metres, Place, Slope, level }
 
 fn level_at(z: Metres) -> Plane { Plane(Place { x: 0, y: 0, z }, level) }
 
@@ -49,4 +49,23 @@ test "tilting there and back leaves every contact where it was" {
     expect rock_on_line(events, F64(x), 0.0) == "shale"
     expect rock_on_line(events, F64(x), 0.01) == "lime"
   }
+}
+
+type Angle = Degrees where 0 <= it <= 180
+
+test "contacts stay put through many tilts, anywhere on the map" (
+  x: Length,
+  y: Length,
+  angle: Angle,
+) {
+  var events = two_beds()
+  for turn in 0..20 {
+    pivot = Place { x: x + Metres(turn), y, z: 2 }
+    for toward in [angle, angle + 180] {
+      events.push(:tilt(Tilt(pivot, Slope { dip: angle, toward })))
+    }
+  }
+
+  expect rock_at(events, Place { x, y: y + 50, z: 0 }.point()) == some("shale")
+  expect rock_at(events, Place { x, y: y + 50, z: 0.01 }.point()) == some("lime")
 }

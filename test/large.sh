@@ -1,0 +1,45 @@
+#!/bin/sh
+# Runs each command of the built program, $PROGRAM, on far more than a quarry would give it.
+set -eu
+
+expect_last_line() {
+  [ "$(tail -n 1 out)" = "$1" ] || { echo "expected '$1', but got: $(tail -n 1 out)"; exit 1; }
+}
+
+# Writes a history of $1 beds that are each a metre thick. After each bed, a pair of tilts and a
+# pair of faults cancel out, so the answers are known. It's set at the far corner of the map.
+write_history() {
+  awk -v beds="$1" 'BEGIN {
+    place = "99999000 -99999000 0"
+    for (bed = 1; bed <= beds; bed++) {
+      print "deposit rock" bed % 7, "to", bed
+      print "tilt 11 toward 40 about", place
+      print "tilt 11 toward 220 about", place
+      print "fault normal 3 dip 70 toward 100 through", place
+      print "fault reverse 3 dip 70 toward 100 through", place
+    }
+  }'
+}
+
+write_history 20000 > long
+"$PROGRAM" at long 99999010 -99999000 0.5 > out
+expect_last_line rock1
+"$PROGRAM" trace long 99999010 -99999000 0.5 > out
+expect_last_line "rock1, from line 1: deposit rock1 to 1"
+
+write_history 20 > history
+"$PROGRAM" borehole history 99999010 -99999000 20 12000 > out
+expect_last_line "19.00  12000.00   11981.00   1.00  rock1"
+
+"$PROGRAM" section history --from 99998900 -99999000 --to 99999100 -99999000 \
+  --top 20 --bottom 0 --columns 1000 --rows 1000 > out
+[ "$(grep -cE '\|(.)\1{999}$' out)" = 1000 ] || { echo "the beds aren't level"; exit 1; }
+
+awk 'BEGIN {
+  for (core = 0; core < 1000; core++) {
+    print "core BH" core, "at", 99998500 + core, "-99999000 20"
+    for (depth = 0; depth < 20; depth++) print depth, depth + 1, "rock" (20 - depth) % 7
+  }
+}' > cores
+"$PROGRAM" check history cores > out
+expect_last_line "No disagreements in the 20000.00 m logged in 1,000 cores."
