@@ -17,3 +17,25 @@ SPEC.md is a brief, so these were decided without the geologist.
 5. A borehole or a section shows the same rock that I get by asking about each of its points.
 6. Every place where a core differs from the prediction is reported, and no other place is.
 7. A line that I mistyped is refused with its number, and never skipped or guessed at.
+
+## Other rules that a user would notice
+- A history has to begin with a deposit, and a deposit is refused if the deposits just before it have
+  already filled the ground to its top. Both usually mean that the history was written newest first.
+- `T thick` is refused straight after a tilt, a fault or a sloping erosion, since no level is left to
+  measure from. After an `erode to` that's above the last level, it measures from that lower level.
+- Planes have no edges: a fault or an erosion surface crosses the whole map.
+- Names are compared exactly, so `Marl` isn't `marl`. `check` points out any logged rock that the
+  history never deposits. No rock may be named `empty`.
+- A length beyond 100,000 km is refused, as is one with more than two decimals. Neither is rounded.
+- A borehole is traced at every whole centimetre, so its time grows with its depth. A contact between
+  two centimetres is given at the deeper one, and a sliver that lies between two is missed.
+- An interval includes its top but not its bottom. Touching beds of one rock make one interval.
+- A hole whose collar is above the ground begins with an `empty` interval.
+- A core's intervals have to be in order and can't overlap. A core with no intervals, a repeated name
+  and a file with no cores are refused.
+- `--tolerance` is 0 unless it's given, and `check` says how many disagreements it left out.
+- A section shows one point for each character, rounded to the centimetre, so a bed that's thinner
+  than a row can be missed. Empty is blank, and a fault shows only by the beds that it offsets.
+- A section's key lists every rock in the history, and all its sections use the same symbols. They
+  run out at well over a thousand rocks, and then `section` is refused.
+- `trace` gives a position only on the lines of events that moved the point.
