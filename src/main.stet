@@ -46,7 +46,9 @@ fn load<T: Owned>(file: cli.File, read: fn(Str) -> T fails Mistake) -> T {
 fn load_history(file: cli.File) -> History { load(file, text => read_history(text)) }
 
 fn print(text: Str) {
-  io.write_stdout(text) catch e { fail Trouble { message: "the output is incomplete: {e}" } }
+  io.with_stdout(add => add(text)) catch e {
+    fail Trouble { message: "the output is incomplete: {e}" }
+  }
 }
 
 // Returns the exit code.

@@ -161,3 +161,11 @@ test "check says how many disagreements the tolerance left out" with scenarios {
     expect run_command("check history cores --tolerance -1").exit_code == 2
   })
 }
+
+test "a reader that goes away ends the tool with 141" with scenarios {
+  with_tool(() => {
+    process = start_command("section history --from 0 0 --to 300 0 --top 80 --bottom 0")
+    process.close_output()
+    expect process.wait_for_exit(1m) == 141
+  })
+}
