@@ -10,6 +10,14 @@ pub type Depth = Metres where 0 <= it <= max_length
 pub data Interval { from: Metres, to: Metres, rock: Text? }
 
 pub fn rock_at_depth(events: [Event], collar: Place, depth: Metres) -> Str? {
+  // It's the answer to a question about the place that's `depth` straight below the collar. The
+  // claims about holes and cores call this function, so they rest on this one.
+  claim every place: Place {
+    if place.x == collar.x and place.y == collar.y and place.z + depth == collar.z {
+      result == rock_at(events, place.point())
+    }
+  }
+
   rock_at(events, Place { ..collar, z: collar.z - depth }.point())
 }
 

@@ -119,7 +119,7 @@ test "tracing backward finds what running the history forward put there" (
 ) {
   events = read_history(history_text(steps)).events
   for start in starts {
-    (grain, content) = run_forward(steps, start)
+    (grain, content) = run_forward(steps, start.grain())
     expect (rock_at(events, vec3(grain.x, grain.y, grain.z)) else "empty") == content
   }
 }

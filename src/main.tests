@@ -1,5 +1,7 @@
 // These tests run the real main on a simulated machine.
 import server/scenarios { CommandResult, run_command, start_command, write_file }
+import ./geometry { Metres }
+import ./model { Amount, Site, Step, content_at, content_below, history_text }
 
 const example: [u8] = embed "../examples/quarry.history"
 
@@ -14,6 +16,10 @@ fn refused(message: Str) -> CommandResult {
   CommandResult { exit_code: 2, stderr: "quarry: {message}\n" }
 }
 
+fn unpadded_lines(text: Str) -> List<Text> {
+  text.lines().map(line => line.words().list().join(" "))
+}
+
 test "at names the rock at a point" with scenarios {
   with_tool(() => {
     // By hand, the tilt and the fault leave the oolite's top at 56.232 here.
@@ -23,6 +29,17 @@ test "at names the rock at a point" with scenarios {
     expect run_command("at history 0 0 66.01") == CommandResult { stdout: "gravel\n" }
     expect run_command("at history 0 0 75.01") == CommandResult { stdout: "empty\n" }
     expect run_command("at history -5 -5 -500") == CommandResult { stdout: "mudstone\n" }
+  })
+}
+
+test "at agrees with the model" (steps: List<Step>, sites: [Site; 4]) with scenarios {
+  with_tool(() => {
+    write_file("generated", history_text(steps))
+    for site in sites {
+      place = site.place()
+      expect run_command("at generated {place.x} {place.y} {place.z}")
+        == CommandResult { stdout: "{content_at(steps, place)}\n" }
+    }
   })
 }
 
@@ -83,6 +100,44 @@ test "borehole lists the intervals from the collar down" with scenarios {
     expect run_command("borehole history 170 0 74 60") == CommandResult { stdout: "{expected}\n" }
     expect run_command("borehole history 170 0 74 0")
       == refused("DEPTH: has to be more than 0 (see --help)")
+  })
+}
+
+// The bed's top is at z = -(x + 2y), to the nearest centimetre, so no two of these holes are alike.
+const dipping_bed = "deposit a to 0\ndeposit b to 99\ntilt 65.91 toward 26.57 about 0 0 0"
+
+test "at, borehole and check find one contact, on every side of the origin" with scenarios {
+  (x, y, contact): (Int, Int, Metres) = each((1, 2, -5), (-1, 2, -3), (1, -2, 3), (-1, -2, 5))
+  with_tool(() => {
+    write_file("dipping", dipping_bed)
+    write_file("cores", "core A at {x} {y} 10\n0 {9.99 - contact} b\n{10.01 - contact} 20 a")
+    expect run_command("at dipping {x} {y} {contact + 0.01}").stdout == "b\n"
+    expect run_command("at dipping {x} {y} {contact - 0.01}").stdout == "a\n"
+    expect run_command("check dipping cores").exit_code == 0
+
+    hole = run_command("borehole dipping {x} {y} {contact + 0.01} 0.03").stdout
+    expect hole.lines()[1].ends_with(" b") and hole.lines()[2].ends_with(" a")
+  })
+}
+
+test "a printed borehole has the model's rock at every centimetre" (
+  steps: List<Step>,
+  site: Site,
+  metres: Amount,
+) with scenarios {
+  collar = site.place()
+  rocks = List.filled_by(metres * 100, depth => content_below(steps, collar, depth))
+  var expected: List<Text> = ["from to thickness top z rock"], from = Metres(0)
+  for run in rocks.chunks_by(rock => rock) {
+    to = from + Metres.units(run.size)
+    expected.push("{from} {to} {to - from} {collar.z - from} {run[0]}")
+    from = to
+  }
+
+  with_tool(() => {
+    write_file("generated", history_text(steps))
+    result = run_command("borehole generated {collar.x} {collar.y} {collar.z} {metres}")
+    expect unpadded_lines(result.stdout) == expected
   })
 }
 

@@ -22,6 +22,17 @@ pub type Step =
 
 pub fn Spot.place(self) -> Place { Place { x: Metres(@x), y: Metres(@y), z: Metres(@z) } }
 
+// A place that's usually off the grid of whole metres.
+pub data Site { spot: Spot, centimetres: Spot }
+
+pub fn Site.place(self) -> Place {
+  Place {
+    x: Metres(@spot.x) + Metres.units(@centimetres.x),
+    y: Metres(@spot.y) + Metres.units(@centimetres.y),
+    z: Metres(@spot.z) + Metres.units(@centimetres.z),
+  }
+}
+
 // The first deposit is always granite, up to this level.
 const basement_top = -4
 
@@ -66,6 +77,12 @@ pub fn history_text(steps: [Step]) -> Text {
 
 pub data Grain { x: F64, y: F64, z: F64 }
 
+pub fn Spot.grain(self) -> Grain { Grain { x: F64(@x), y: F64(@y), z: F64(@z) } }
+
+fn Grain.distance_to(self, other: Grain) -> F64 {
+  (@x - other.x).hypot(@y - other.y).hypot(@z - other.z)
+}
+
 // A grain's position from a surface's own point: along its bearing, to the right of that, and up.
 data Offset { ahead: F64, right: F64, up: F64 }
 
@@ -95,14 +112,20 @@ fn Surface.is_under(self, grain: Grain) -> Bool {
   offset.ahead * sin(@dip) + offset.up * cos(@dip) > 1e-6
 }
 
-// Returns where a step leaves a grain, or none if it's eroded.
-fn carried(grain: Grain, step: Step) -> Grain? {
+fn is_eroded(grain: Grain, step: Step) -> Bool {
   match step {
-    :deposit(_, _) => grain
-    :erode(z) => if grain.z > F64(z) + 1e-6 { none } else { grain }
-    :bevel(plane) => if plane.is_under(grain) { none } else { grain }
+    :erode(z) => grain.z > F64(z) + 1e-6
+    :bevel(plane) => plane.is_under(grain)
+    :deposit(_, _) | :tilt(_, _) | :fault(_, _, _) => false
+  }
+}
+
+// Returns where a step leaves a grain. With a `sign` of -1, the step is taken in reverse.
+fn carried(grain: Grain, step: Step, sign: Int = 1) -> Grain {
+  match step {
+    :deposit(_, _) | :erode(_) | :bevel(_) => grain
     :tilt(hinge, is_overturned) => {
-      angle = tilt_angle(hinge, is_overturned)
+      angle = sign * tilt_angle(hinge, is_overturned)
       was = hinge.offset_of(grain)
       hinge.grain_at(Offset {
         ahead: was.ahead * cos(angle) + was.up * sin(angle),
@@ -110,13 +133,14 @@ fn carried(grain: Grain, step: Step) -> Grain? {
         up: was.up * cos(angle) - was.ahead * sin(angle),
       })
     }
-    :fault(slide, slip, plane) => {
+    :fault(slide, amount, plane) => {
       if not plane.is_under(grain) { return grain }
+      slip = F64(sign * amount)
       (down, right) = match slide {
-        :normal => (F64(slip), 0.0)
-        :reverse => (-F64(slip), 0.0)
-        :left => (0.0, -F64(slip))
-        :right => (0.0, F64(slip))
+        :normal => (slip, 0.0)
+        :reverse => (-slip, 0.0)
+        :left => (0.0, -slip)
+        :right => (0.0, slip)
       }
 
       was = plane.offset_of(grain)
@@ -131,15 +155,31 @@ fn carried(grain: Grain, step: Step) -> Grain? {
 
 // Follows a place that's at `start` before any step. Returns where the steps carry it, and what it
 // holds by then.
-pub fn run_forward(steps: [Step], start: Spot) -> (Grain, Text) {
-  var grain = Grain { x: F64(start.x), y: F64(start.y), z: F64(start.z) }
-  var content: Text = if start.z <= basement_top { "granite" } else { "empty" }
+pub fn run_forward(steps: [Step], start: Grain) -> (Grain, Text) {
+  var grain = start
+  var content: Text = if start.z <= F64(basement_top) + 1e-6 { "granite" } else { "empty" }
   for index, step in steps {
-    if carried(grain, step) is some(moved) { grain = moved } else { content = "empty" }
+    if is_eroded(grain, step) { content = "empty" }
+    grain = carried(grain, step)
     if step is :deposit(rock, _) and content == "empty" {
       if grain.z <= F64(deposit_top(steps, index)) + 1e-6 { content = rock.name }
     }
   }
 
   (grain, content)
+}
+
+// Returns what's at a place today. Reversing the steps only proposes where the grain started, and
+// the run forward has to confirm it.
+pub fn content_at(steps: [Step], place: Place) -> Text {
+  today = Grain { x: F64(place.x), y: F64(place.y), z: F64(place.z) }
+  var start = today
+  for step in reverse steps { start = carried(start, step, sign: -1) }
+  (end, content) = run_forward(steps, start)
+  if end.distance_to(today) > 1e-9 { panic("the model's grain didn't come back to {place}") }
+  content
+}
+
+pub fn content_below(steps: [Step], collar: Place, centimetres: Int) -> Text {
+  content_at(steps, Place { x: collar.x, y: collar.y, z: collar.z - Metres.units(centimetres) })
 }
