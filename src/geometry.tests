@@ -33,6 +33,24 @@ test "a point on a plane is never above it, anywhere on the map" (
   expect not is_above(point, Plane(through, slope))
 }
 
+test "a plane's margin is a micrometre, at any slope and anywhere on the map" (
+  x: Length,
+  y: Length,
+  z: Length,
+  dip: Dip,
+  toward: Bearing,
+) {
+  through = Place { x, y, z }
+  plane = Plane(through, Slope { dip, toward })
+  (lean, bearing) = (F64(dip).to_radians(), F64(toward).to_radians())
+  normal = vec3(lean.sin() * bearing.sin(), lean.sin() * bearing.cos(), lean.cos())
+
+  // At the edge of the map, floats are 0.015 micrometres apart.
+  expect not is_above(through.point() + normal.scale(0.97e-6), plane)
+  expect is_above(through.point() + normal.scale(1.03e-6), plane)
+  expect not is_above(through.point() - normal.scale(1.03e-6), plane)
+}
+
 test "a tilt lowers the side that it's toward, and leaves its hinge alone" {
   tilt = Tilt(Place { x: 0, y: 0, z: 50 }, Slope { dip: 30, toward: 90 })
   expect is_near(tilt.undo(vec3(75.0.sqrt(), 4.0, 45.0)), vec3(10.0, 4.0, 50.0))

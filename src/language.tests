@@ -35,6 +35,33 @@ test "erosion can slope" {
   expect rock(text, 0, 0, -4.99) == "empty"
 }
 
+test "every kind of boundary keeps a point that's within a micrometre, and no other" {
+  // Each history has a boundary at z = 10, and `outward` points away from the side that keeps it.
+  (events, outward, beyond) = each(
+    ("", 1.0, "empty"),
+    ("deposit b 5 thick", 1.0, "b"),
+    ("deposit b 5 thick\ntilt 180 toward N about 0 0 10", -1.0, "b"),
+    ("deposit a to 20\nerode to 10", 1.0, "empty"),
+    ("deposit a to 20\nerode dip 0 toward N through 0 0 10", 1.0, "empty"),
+    (
+      "deposit a to 20\nerode dip 90 toward E through 1 0 0\n"
+        + "fault reverse 5 dip 0 toward E through 0 0 10",
+      1.0,
+      "empty",
+    ),
+  )
+  history = read_history(base + events)
+  expect rock_at(history.events, vec3(0.0, 0.0, 10.0 + outward * 0.999e-6)) == some("a")
+  expect (rock_at(history.events, vec3(0.0, 0.0, 10.0 + outward * 1.001e-6)) else "empty") == beyond
+}
+
+test "a place in whole centimetres can fall on either side of the margin" {
+  // A centimetre to the north is 0.87 micrometres above this surface, and one to the east is 1.51.
+  text = "{base}erode dip 0.01 toward 60 through 0 0 5"
+  expect rock(text, 0, 0.01, 5) == "a"
+  expect rock(text, 0.01, 0, 5) == "empty"
+}
+
 test "a tilt past 90 overturns the beds" {
   text = "{base}deposit b 5 thick\ntilt 180 toward N about 0 0 10"
   (z, name): (Metres, Str) = each((4.99, "empty"), (5, "b"), (9.99, "b"), (10, "a"))
