@@ -1,33 +1,81 @@
 // Tells how a point's rock came to be there, an event at a time.
 import unicode
 import ./geometry { Metres, Place, Point }
-import ./history { bed_at, rock_at }
+import ./history { Event, bed_after, bed_at, rock_at }
 import ./language { History, empty }
+
+// A point's way back from today. `path` starts with today's position, and has one more for each
+// event that's undone. `cause` is the index of the event that it stops at.
+data Walk { path: List<Point>, cause: Int? }
+
+// Returns where a point was before its `count` newest events.
+spec fn position_before(events: [Event], count: Int, today: Point) -> Point {
+  decreases count
+
+  if count <= 0 or count > events.size { return today }
+  events[events.size - count].undo(position_before(events, count - 1, today))
+}
+
+fn walk_back(events: [Event], today: Point) -> Walk {
+  // It undoes each event that's newer than the cause, and no other.
+  claim result.path.size == events.size - (result.cause else -1)
+  claim every count, point in result.path {
+    identical(point, position_before(events, count, today))
+  }
+
+  // Rock is put down to the deposit that `at` names, and emptiness to an erosion that cut there.
+  claim match (bed_after(events, today), result.cause) {
+    (some(bed), cause) => cause == some(bed)
+    (none, some(cause)) =>
+      0 <= cause < events.size and events[cause].removes(result.path[result.path.size - 1])
+    (none, none) => true
+  }
+
+  // It never passes an erosion that cut the point, nor a deposit that would have filled it.
+  claim every count in 0..result.path.size - 1 {
+    event = events[events.size - 1 - count]
+    not event.removes(result.path[count])
+      and (bed_after(events, today) is not none or not event.reaches(result.path[count]))
+  }
+
+  bed = bed_at(events, today)
+  var path: List<Point> = [today], point = today
+  for index, event in reverse events {
+    invariant bed_after(events[..index], point) == bed
+    invariant path.size == events.size - index + 1 and identical(path[path.size - 1], point)
+    invariant every count, at in path { identical(at, position_before(events, count, today)) }
+    invariant every count in 0..path.size - 1 {
+      passed = events[events.size - 1 - count]
+      not passed.removes(path[count]) and (bed is not none or not passed.reaches(path[count]))
+    }
+
+    if bed == some(index) or event.removes(point) { return Walk { path, cause: index } }
+    point = event.undo(point)
+    path.push(point)
+  }
+
+  Walk { path, cause: none }
+}
 
 // Lists each event that's undone, and where that leaves the point if it moves. It stops at the
 // deposit that made the rock, or at the erosion that last emptied the point.
 pub fn report(history: History, today: Place) -> Text {
-  var point = today.point()
-  bed = bed_at(history.events, point)
-  rock = rock_at(history.events, point) else empty
-
-  var rows: List<List<Text>> = [["line", "undone", "x", "y", "z"], ["", "(today)"] + cells(point)]
-  var cause = "since no deposit ever reached it"
-  for index, event in reverse history.events {
-    line = history.lines[index]
-    if bed == some(index) or event.removes(point) {
-      cause = "from line {line.number}: {line.text()}"
-      break
-    }
-
-    before = event.undo(point)
+  Walk { path, cause } = walk_back(history.events, today.point())
+  var rows: List<List<Text>> = [["line", "undone", "x", "y", "z"], ["", "(today)"] + cells(path[0])]
+  for count in 1..path.size {
+    line = history.lines[history.lines.size - count]
     var row: List<Text> = ["{line.number}", line.text()]
-    if before != point { row += cells(before) }
+    if path[count] != path[count - 1] { row += cells(path[count]) }
     rows.push(row)
-    point = before
   }
 
-  unicode.format_table(rows, [:right, :left, :right, :right, :right]) + "{rock}, {cause}\n"
+  rock = rock_at(history.events, today.point()) else empty
+  reason: Text = match cause {
+    some(index) => "from line {history.lines[index].number}: {history.lines[index].text()}"
+    none => "since no deposit ever reached it"
+  }
+
+  unicode.format_table(rows, [:right, :left, :right, :right, :right]) + "{rock}, {reason}\n"
 }
 
 fn cells(point: Point) -> List<Text> {
