@@ -24,6 +24,9 @@ pub fn Place.point(self) -> Point { vec3(F64(@x), F64(@y), F64(@z)) }
 // would choose the side for a point that's exactly on a boundary.
 const boundary_width = 1e-6
 
+// Rounding can nudge a point that a tilt leaves where it is, so this allows the same margin.
+pub fn are_apart(a: Point, b: Point) -> Bool { (a - b).length() > boundary_width }
+
 // An angle below the horizontal, and the compass bearing that it descends toward.
 pub data Slope { dip: Degrees, toward: Degrees }
 

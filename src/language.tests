@@ -1,7 +1,7 @@
 import tasks
 import vectors { vec3 }
 import ./history { rock_at }
-import ./model { Spot, Step, history_text, run_forward }
+import ./model { Life, Spot, Step, history_text, run_forward }
 
 fn rock(text: Str, x: Metres, y: Metres, z: Metres) -> Text {
   events = read_history(text).events
@@ -146,7 +146,8 @@ test "tracing backward finds what running the history forward put there" (
 ) {
   events = read_history(history_text(steps)).events
   for start in starts {
-    (grain, content) = run_forward(steps, start.grain())
+    Life { path, content, .. } = run_forward(steps, start.grain())
+    grain = path[steps.size]
     expect (rock_at(events, vec3(grain.x, grain.y, grain.z)) else "empty") == content
   }
 }

@@ -77,6 +77,13 @@ test "trace shows each event that's undone, and the one that made the rock" with
   })
 }
 
+test "trace takes each coordinate as it's given" with scenarios {
+  with_tool(() => {
+    expect unpadded_lines(run_command("trace history -1 -2 -3").stdout)[1]
+      == "(today) -1.00 -2.00 -3.00"
+  })
+}
+
 test "trace says why a point is empty" with scenarios {
   with_tool(() => {
     write_file("one", "deposit a to 1")

@@ -79,7 +79,7 @@ pub data Grain { x: F64, y: F64, z: F64 }
 
 pub fn Spot.grain(self) -> Grain { Grain { x: F64(@x), y: F64(@y), z: F64(@z) } }
 
-fn Grain.distance_to(self, other: Grain) -> F64 {
+pub fn Grain.distance_to(self, other: Grain) -> F64 {
   (@x - other.x).hypot(@y - other.y).hypot(@z - other.z)
 }
 
@@ -153,32 +153,42 @@ fn carried(grain: Grain, step: Step, sign: Int = 1) -> Grain {
   }
 }
 
-// Follows a place that's at `start` before any step. Returns where the steps carry it, and what it
-// holds by then.
-pub fn run_forward(steps: [Step], start: Grain) -> (Grain, Text) {
-  var grain = start
-  var content: Text = if start.z <= F64(basement_top) + 1e-6 { "granite" } else { "empty" }
+// `path` has where a grain is after each line of the history. `cause` is the number of the line
+// that last filled it or cut through it, or 0 if none did.
+pub data Life { path: List<Grain>, content: Text, cause: Int }
+
+// Follows a place that's at `start` before any step.
+pub fn run_forward(steps: [Step], start: Grain) -> Life {
+  var grain = start, life = Life { path: [start], content: "empty", cause: 0 }
+  if start.z <= F64(basement_top) + 1e-6 { life = Life { ..life, content: "granite", cause: 1 } }
   for index, step in steps {
-    if is_eroded(grain, step) { content = "empty" }
-    grain = carried(grain, step)
-    if step is :deposit(rock, _) and content == "empty" {
-      if grain.z <= F64(deposit_top(steps, index)) + 1e-6 { content = rock.name }
+    line = index + 2
+    if is_eroded(grain, step) { life = Life { ..life, content: "empty", cause: line } }
+    if step is :deposit(rock, _) and life.content == "empty" {
+      if grain.z <= F64(deposit_top(steps, index)) + 1e-6 {
+        life = Life { ..life, content: rock.name, cause: line }
+      }
     }
+
+    grain = carried(grain, step)
+    life.path.push(grain)
   }
 
-  (grain, content)
+  life
 }
 
-// Returns what's at a place today. Reversing the steps only proposes where the grain started, and
-// the run forward has to confirm it.
-pub fn content_at(steps: [Step], place: Place) -> Text {
+// Follows the grain that's at a place today. Reversing the steps only proposes where it started,
+// and the run forward has to confirm that.
+pub fn life_at(steps: [Step], place: Place) -> Life {
   today = Grain { x: F64(place.x), y: F64(place.y), z: F64(place.z) }
   var start = today
   for step in reverse steps { start = carried(start, step, sign: -1) }
-  (end, content) = run_forward(steps, start)
-  if end.distance_to(today) > 1e-9 { panic("the model's grain didn't come back to {place}") }
-  content
+  life = run_forward(steps, start)
+  if life.path[steps.size].distance_to(today) > 1e-9 { panic("the grain didn't reach {place}") }
+  life
 }
+
+pub fn content_at(steps: [Step], place: Place) -> Text { life_at(steps, place).content }
 
 pub fn content_below(steps: [Step], collar: Place, centimetres: Int) -> Text {
   content_at(steps, Place { x: collar.x, y: collar.y, z: collar.z - Metres.units(centimetres) })

@@ -1,6 +1,6 @@
 // Tells how a point's rock came to be there, an event at a time.
 import unicode
-import ./geometry { Metres, Place, Point }
+import ./geometry { Metres, Place, Point, are_apart }
 import ./history { Event, bed_after, bed_at, rock_at }
 import ./language { History, empty }
 
@@ -65,7 +65,7 @@ pub fn report(history: History, today: Place) -> Text {
   for count in 1..path.size {
     line = history.lines[history.lines.size - count]
     var row: List<Text> = ["{line.number}", line.text()]
-    if path[count] != path[count - 1] { row += cells(path[count]) }
+    if are_apart(path[count], path[count - 1]) { row += cells(path[count]) }
     rows.push(row)
   }
 
