@@ -22,14 +22,28 @@ pub Section is cli.Cli {
   from as "--from X Y", to as "--to X Y", top as "--top Z", bottom as "--bottom Z"
 }
 
+// The value is within half a centimetre of the one that's `index` of `gaps` of the way along.
+spec fn is_nearest(value: Metres, first: Metres, last: Metres, index: Int, gaps: Int) -> Bool {
+  exact = first.units * (gaps - index) + last.units * index
+  -gaps <= 2 * (value.units * gaps - exact) <= gaps
+}
+
 // Returns the value at `index` of `count` that are evenly spaced, to the nearest centimetre.
 fn spaced(first: Metres, last: Metres, index: Int, count: GridSize) -> Metres {
   first + ((last - first).mul_div(index, count - 1, :half_even) else panic("index is below count"))
 }
 
-fn Section.elevation(self, row: Int) -> Metres { spaced(@top, @bottom, row, @rows) }
+fn Section.elevation(self, row: Int) -> Metres {
+  claim is_nearest(result, @top, @bottom, row, @rows - 1)
+
+  spaced(@top, @bottom, row, @rows)
+}
 
 fn Section.place(self, column: Int, row: Int) -> Place {
+  claim is_nearest(result.x, @from.0, @to.0, column, @columns - 1)
+  claim is_nearest(result.y, @from.1, @to.1, column, @columns - 1)
+  claim is_nearest(result.z, @top, @bottom, row, @rows - 1)
+
   Place {
     x: spaced(@from.0, @to.0, column, @columns),
     y: spaced(@from.1, @to.1, column, @columns),

@@ -1,5 +1,5 @@
 import ./language { read_history }
-import ./model { Spot, Step, history_text }
+import ./model { Site, Spot, Step, content_at, history_text }
 
 fn drawing(history: Str, section: Section) -> Text {
   var text = ""
@@ -67,6 +67,68 @@ test "read by its key, a section shows the rock at each point" (steps: List<Step
       }
     }
   }
+}
+
+test "a point between centimetres goes to the nearest" {
+  section = Section { from: (0, 0), to: (1, -1), top: 1, bottom: 0, columns: 4, rows: 4 }
+  expect section.place(1, 1) == Place { x: 0.33, y: -0.33, z: 0.67 }
+  expect section.place(2, 2) == Place { x: 0.67, y: -0.67, z: 0.33 }
+}
+
+// These make an odd number of gaps, so no point is halfway between two centimetres.
+type Gaps = Int where 1 <= it <= 25 and it % 2 == 1
+
+fn along(first: Metres, last: Metres, index: Int, gaps: Gaps) -> Metres {
+  exact = F64(first.units) + F64((last - first).units) * F64(index) / F64(gaps)
+  Metres.units(exact.round().to_int() else panic("the model's places are small"))
+}
+
+test "a section in any direction, on an uneven grid, shows the model's rocks" (
+  steps: List<Step>,
+  left: Site,
+  right: Site,
+  across: Gaps,
+  down: Gaps,
+) {
+  (a, b) = (left.place(), right.place())
+  if (a.x, a.y) == (b.x, b.y) { return }
+  (top, bottom) = (max(a.z, b.z) + 0.01, min(a.z, b.z))
+  section = Section {
+    from: (a.x, a.y),
+    to: (b.x, b.y),
+    top,
+    bottom,
+    columns: across + 1,
+    rows: down + 1,
+  }
+
+  text = drawing(history_text(steps), section)
+  lines = text.lines()
+
+  var key = Map.of_pairs([(u8(' '), Text("empty"))])
+  for line in lines[down + 7..] {
+    expect not key.has(line[2])
+    key[line[2]] = line[4..]
+  }
+
+  for row in 0..=down {
+    z = along(top, bottom, row, down)
+    (label, some(cells)) = lines[3 + row].cut('|') else panic("a row has an edge")
+    expect label.trim() == "{z}" and cells.size <= across + 1
+    for column in 0..=across {
+      place = Place { x: along(a.x, b.x, column, across), y: along(a.y, b.y, column, across), z }
+      expect key[cells.get(column) else ' '] == content_at(steps, place)
+    }
+  }
+}
+
+test "a diagonal section's distances are measured along it" {
+  // Each end is 50 m from the start, by a triangle of sides 30 and 40.
+  to: (Length, Length) = each((40, 20), (-20, 20), (40, -60), (-30, -50))
+  section = Section { from: (10, -20), to, top: 1, bottom: 0, columns: 21, rows: 4 }
+  text = drawing("deposit a to 0", section)
+  expect text.lines()[1] == "Columns are 2.5 m apart, and rows 0.33 m"
+  expect text.lines()[7..9] == ["      +---------+---------+", "      0         25        50"]
 }
 
 test "labels never run together" {
