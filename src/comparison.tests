@@ -38,10 +38,10 @@ test "the tolerance matches a model that looks at each centimetre" (
   samples: List<Sample>,
   tolerance: Centimetres,
 ) {
-  var log = List<Logged>(), expected = List<Metres>()
+  var core = Core("A", Place { x: 0, y: 0, z: 0 }), expected = List<Metres>()
   for depth, sample in samples {
     if sample == :lost { continue }
-    log.push(Logged { from: Metres.units(depth), to: Metres.units(depth + 1), rock: sample.name })
+    core.add(Logged { from: Metres.units(depth), to: Metres.units(depth + 1), rock: sample.name })
 
     var top = depth, bottom = depth
     while samples.get(top) is some(:a | :c) { top -= 1 }
@@ -49,7 +49,6 @@ test "the tolerance matches a model that looks at each centimetre" (
     if bottom - top - 1 > tolerance { expected.push(Metres.units(depth)) }
   }
 
-  core = Core { name: "A", collar: Place { x: 0, y: 0, z: 0 }, log }
   all = disagreements(read_history("deposit b to 0").events, core)
   expect beyond_tolerance(all, Metres.units(tolerance)).map(found => found.from) == expected
 }

@@ -7,8 +7,25 @@ import ./words { Line, Mistake, read_lines }
 // `rock` is none where the drill met nothing, as in a cavity.
 pub data Logged { from: Depth, to: Depth, rock: Text? } where from < to
 
-// The log is in order of depth, with no overlaps. It has a gap wherever core was lost.
-pub data Core { name: Text, collar: Place, log: List<Logged> }
+// The log has a gap wherever core was lost.
+pub type Core { pub name: Text, pub collar: Place, pub readonly log: List<Logged> }
+  // The log is in order of depth, with no overlaps.
+  claim every later in 0..@log.size {
+    every earlier in 0..later { @log[earlier].to <= @log[later].from }
+  }
+
+pub fn Core.new(take name: Text, collar: Place) -> Core { Core { name, collar, log: [] } }
+
+// Returns the depth that the log goes down to.
+pub fn Core.reached(self) -> Depth { @log.last()?.to else 0 }
+
+pub fn Core.add(edit self, take logged: Logged) {
+  proved require @reached() <= logged.from
+
+  claim @log == old @log + [logged]
+
+  @log.push(logged)
+}
 
 pub fn read_cores(text: Str) -> List<Core> {
   var lines = read_lines(text), cores = List<Core>(), headings = Map<Text, Int>()
@@ -23,8 +40,8 @@ pub fn read_cores(text: Str) -> List<Core> {
       cores.push(core)
     } else {
       if cores.is_empty() { fail line.expected("\"core\"") }
-      edit log = cores[cores.size - 1].log
-      log.push(read_logged(edit line, reached: log.last()?.to else 0))
+      edit core = cores[cores.size - 1]
+      core.add(read_logged(edit line, core.reached()))
     }
 
     line.finish()
@@ -46,7 +63,7 @@ pub fn read_cores(text: Str) -> List<Core> {
 fn read_heading(edit line: Line) -> Core {
   name = line.read("a core's name", word => some(Text(word)))
   line.keyword("at")
-  Core { name, collar: line.place(), log: [] }
+  Core(name, line.place())
 }
 
 // FROM TO ROCK

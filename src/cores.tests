@@ -34,6 +34,27 @@ test "a mistyped line is refused with its number" {
   expect refusal("core A at 0 0 0\n2 5 chalk\n{line}") == "3: {message}"
 }
 
+test "an interval has to be below the last one, and not just the first" {
+  expect refusal("core A at 0 0 0\n0 1 chalk\n2 5 chalk\n3 6 marl")
+    == "4: this interval starts at 3.00, but the one before it goes down to 5.00"
+}
+
+test "a line with a word missing, or one too many, is refused" {
+  index = each(1, 2)
+  lines: List<Text> = ["core A at 0 0 0\n0 1 marl", "core B at 1 2 3", "4 5 chalk"]
+  words = lines[index].words().list()
+  for position in 0..words.size {
+    var fewer = copy words, more = copy words
+    _ = fewer.remove(position)
+    more.insert(position, "7")
+    for mistyped in [fewer.join(" "), more.join(" ")] {
+      var file = copy lines
+      file[index] = mistyped
+      expect refusal(file.join("\n")).starts_with("{index + 2}: ")
+    }
+  }
+}
+
 test "a file has to begin with a core" {
   expect refusal("") == "1: the file has no cores"
   expect refusal("0 1 marl") == `1: expected "core", but found "0"`
