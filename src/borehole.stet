@@ -36,6 +36,10 @@ pub fn predict(events: [Event], collar: Place, from: Depth, to: Depth) -> List<I
   require from < to
 
   claim covers(result, from, to)
+  claim every later in 0..result.size {
+    every earlier in 0..later { result[earlier].to <= result[later].from }
+  }
+
   claim every depth: Metres {
     if from <= depth < to {
       any interval in result { interval.from <= depth < interval.to }

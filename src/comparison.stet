@@ -31,9 +31,17 @@ pub spec fn is_complete(
   }
 }
 
+// The list runs down the hole, and no depth is in it twice.
+pub spec fn is_in_order(list: [Disagreement]) -> Bool {
+  (every found in list { found.from < found.to }) and every later in 0..list.size {
+    every earlier in 0..later { list[earlier].to <= list[later].from }
+  }
+}
+
 fn compare(events: [Event], collar: Place, logged: Logged) -> List<Disagreement> {
   claim every found in result { is_real(found, events, collar, logged) }
   claim is_complete(result, events, collar, logged)
+  claim is_in_order(result)
 
   predict(events, collar, logged.from, logged.to)
     .filter(interval => interval.rock != logged.rock)
@@ -51,6 +59,7 @@ pub fn disagreements(events: [Event], core: Core) -> List<Disagreement> {
   }
 
   claim every logged in core.log { is_complete(result, events, core.collar, logged) }
+  claim is_in_order(result)
 
   core.log.flat_map(logged => compare(events, core.collar, logged))
 }
