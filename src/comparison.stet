@@ -64,13 +64,72 @@ pub fn disagreements(events: [Event], core: Core) -> List<Disagreement> {
   core.log.flat_map(logged => compare(events, core.collar, logged))
 }
 
+// Every depth from `top` down to `bottom` is in one of the list's disagreements.
+pub spec fn spans(list: [Disagreement], top: Metres, bottom: Metres) -> Bool {
+  every depth: Metres {
+    if top <= depth < bottom {
+      any found in list { found.from <= depth < found.to }
+    }
+  }
+}
+
+spec fn is_in_thick_stretch(found: Disagreement, list: [Disagreement], tolerance: Depth) -> Bool {
+  any top: Metres {
+    any bottom: Metres {
+      top <= found.from
+        and found.to <= bottom
+        and bottom - top > tolerance
+        and spans(list, top, bottom)
+    }
+  }
+}
+
 // Drops the disagreements that are no thicker than `tolerance`. Those that touch are measured
 // together, so that a thick stretch can't hide by being made of thin beds.
 pub fn beyond_tolerance(in_order: [Disagreement], tolerance: Depth) -> List<Disagreement> {
+  proved require is_in_order(in_order)
+
+  claim is_in_order(result)
+  claim every found in result { in_order.has(found) }
+
+  // An unbroken stretch that's thicker than the tolerance is kept whole, and nothing else is.
+  claim every top: Metres {
+    every bottom: Metres {
+      if bottom - top > tolerance and spans(in_order, top, bottom) { spans(result, top, bottom) }
+    }
+  }
+
+  claim every found in result { is_in_thick_stretch(found, in_order, tolerance) }
+  claim if tolerance == 0 { result == in_order }
+
   var kept = List<Disagreement>(), start = 0
   for index, found in in_order {
+    invariant 0 <= start <= index
+    invariant index < in_order.size or start == index
+    invariant start == 0 or start == in_order.size or in_order[start - 1].to < in_order[start].from
+    invariant start == index or spans(in_order, in_order[start].from, in_order[index].from)
+    invariant is_in_order(kept)
+    invariant every each in kept { in_order[..start].has(each) }
+    invariant every each in kept { is_in_thick_stretch(each, in_order, tolerance) }
+    invariant if tolerance == 0 { kept == in_order[..start] }
+    invariant every top: Metres {
+      every bottom: Metres {
+        if bottom - top > tolerance
+            and spans(in_order, top, bottom)
+            and start > 0
+            and top < in_order[start - 1].to {
+          spans(kept, top, bottom)
+        }
+      }
+    }
+
     if in_order.get(index + 1) is some(next) and next.from == found.to { continue }
-    if found.to - in_order[start].from > tolerance { kept.extend(in_order[start..=index]) }
+    if found.to - in_order[start].from > tolerance {
+      prove spans(in_order, in_order[start].from, found.to)
+      prove every i in start..=index { is_in_thick_stretch(in_order[i], in_order, tolerance) }
+      kept.extend(in_order[start..=index])
+    }
+
     start = index + 1
   }
 
