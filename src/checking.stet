@@ -1,46 +1,78 @@
-// Writes the report of a check of all the cores.
+// Checks all the cores, and writes the report.
 import unicode
 import ./borehole { Depth }
-import ./comparison { Disagreement, beyond_tolerance, disagreements }
+import ./comparison { Disagreement, Finding, differs, examine, is_complete, is_fair_list }
 import ./cores { Core }
 import ./geometry { Metres }
 import ./history { Event, rock_names }
 import ./language { empty }
 
-pub data Verdict { report: Text, agrees: Bool }
+// There's a finding for each core. `disagreeing` is the total length of all that they list.
+pub data Verdict { findings: List<Finding>, disagreeing: Metres, agrees: Bool }
 
 pub fn check(events: [Event], cores: [Core], tolerance: Depth) -> Verdict {
-  var rows = List<List<Text>>(), disagreeing = Metres(0), tolerated = 0
-  for core in cores {
-    all = disagreements(events, core)
-    listed = beyond_tolerance(all, tolerance)
-    tolerated += all.size - listed.size
-    for found in listed {
-      rows.push(row(core, found))
-      disagreeing += found.to - found.from
+  claim result.findings.size == cores.size
+  claim every index, core in cores {
+    is_fair_list(result.findings[index].listed, events, core, tolerance)
+  }
+
+  // With no tolerance, not even one centimetre is left out.
+  claim if tolerance == 0 {
+    every index, core in cores {
+      result.findings[index].tolerated == 0 and every logged in core.log {
+        is_complete(result.findings[index].listed, events, core.collar, logged)
+      }
     }
+  }
+
+  claim result.disagreeing.units == result.findings.sum(
+    finding => finding.listed.sum(found => found.to.units - found.from.units)
+  )
+
+  // The check passes just when no core differs from the history for more than the tolerance.
+  claim result.agrees == every core in cores {
+    every top: Metres {
+      every bottom: Metres {
+        if bottom - top > tolerance { not differs(events, core, top, bottom) }
+      }
+    }
+  }
+
+  findings = cores.map(core => examine(events, core, tolerance))
+  Verdict {
+    findings,
+    disagreeing: findings.sum(finding => finding.listed.sum(found => found.to - found.from)),
+    agrees: findings.all(finding => finding.listed.is_empty()),
+  }
+}
+
+pub fn report(verdict: Verdict, events: [Event], cores: [Core], tolerance: Depth) -> Text {
+  var rows = List<List<Text>>()
+  for index, core in cores {
+    for found in verdict.findings[index].listed { rows.push(row(core, found)) }
   }
 
   logged = cores.sum(core => core.log.sum(interval => interval.to - interval.from))
   extent = "{logged} m logged in {cores.size.with_noun("core", "cores")}"
-  var report = ""
+  var text = ""
   if rows.is_empty() {
-    report += "No disagreements in the {extent}.\n"
+    text += "No disagreements in the {extent}.\n"
   } else {
     heading: List<Text> = ["core", "from", "to", "drilled", "predicted"]
-    report += unicode.format_table([heading] + rows, [:left, :right, :right])
+    text += unicode.format_table([heading] + rows, [:left, :right, :right])
     count = rows.size.with_noun("disagreement", "disagreements")
-    report += "\n{count}, over {disagreeing} m of the {extent}.\n"
+    text += "\n{count}, over {verdict.disagreeing} m of the {extent}.\n"
   }
 
+  tolerated = verdict.findings.sum(finding => finding.tolerated)
   if tolerated > 0 {
-    report += "That leaves out {tolerated} within the tolerance of {tolerance} m.\n"
+    text += "That leaves out {tolerated} within the tolerance of {tolerance} m.\n"
   }
 
   // This is most often a misspelling, in one file or the other.
-  for rock in unknown_rocks(events, cores) { report += "The history never deposits {rock}.\n" }
+  for rock in unknown_rocks(events, cores) { text += "The history never deposits {rock}.\n" }
 
-  Verdict { report, agrees: rows.is_empty() }
+  text
 }
 
 fn row(core: Core, found: Disagreement) -> List<Text> {

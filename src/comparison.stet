@@ -135,3 +135,67 @@ pub fn beyond_tolerance(in_order: [Disagreement], tolerance: Depth) -> List<Disa
 
   kept
 }
+
+// All the way from `top` down to `bottom`, the core was logged as something that isn't predicted.
+pub spec fn differs(events: [Event], core: Core, top: Metres, bottom: Metres) -> Bool {
+  every depth: Metres {
+    if top <= depth < bottom {
+      any logged in core.log {
+        logged.from <= depth < logged.to
+          and logged.rock != rock_at_depth(events, core.collar, depth)
+      }
+    }
+  }
+}
+
+// The list has every stretch of the core that differs for more than the tolerance, once and in
+// order, with the right rocks. It has nothing else.
+pub spec fn is_fair_list(
+  list: [Disagreement],
+  events: [Event],
+  core: Core,
+  tolerance: Depth,
+) -> Bool {
+  is_in_order(list)
+    and (every found in list {
+      any logged in core.log { is_real(found, events, core.collar, logged) }
+    })
+    and (every top: Metres {
+      every bottom: Metres {
+        if bottom - top > tolerance and differs(events, core, top, bottom) {
+          spans(list, top, bottom)
+        }
+      }
+    })
+    and every found in list {
+      any top: Metres {
+        any bottom: Metres {
+          top <= found.from
+            and found.to <= bottom
+            and bottom - top > tolerance
+            and differs(events, core, top, bottom)
+        }
+      }
+    }
+}
+
+// `tolerated` counts the disagreements that were left out.
+pub data Finding { listed: List<Disagreement>, tolerated: Int }
+
+pub fn examine(events: [Event], core: Core, tolerance: Depth) -> Finding {
+  claim is_fair_list(result.listed, events, core, tolerance)
+  claim if tolerance == 0 {
+    result.tolerated == 0
+      and every logged in core.log { is_complete(result.listed, events, core.collar, logged) }
+  }
+
+  all = disagreements(events, core)
+  prove every top: Metres {
+    every bottom: Metres {
+      spans(all, top, bottom) == differs(events, core, top, bottom)
+    }
+  }
+
+  listed = beyond_tolerance(all, tolerance)
+  Finding { listed, tolerated: all.size - listed.size }
+}

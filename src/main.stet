@@ -76,7 +76,7 @@ fn run(command: Command) -> u8 {
       events = load_history(file).events
       cores = load(cores_file, text => read_cores(text))
       verdict = checking.check(events, cores, options.tolerance)
-      print(verdict.report)
+      print(checking.report(verdict, events, cores, options.tolerance))
       if not verdict.agrees { return 1 }
     }
   }
