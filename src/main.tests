@@ -198,6 +198,19 @@ test "check exits with 0 if the cores agree, and with 2 if they can't be read" w
   })
 }
 
+test "with no tolerance, one wrong centimetre in the last core fails the check" with scenarios {
+  with_tool(() => {
+    write_file("cores", "core A at 0 0 70\n0 4 gravel\ncore B at 0 0 75.01\n0 4 gravel")
+    result = run_command("check history cores")
+    expect result.exit_code == 1
+    expect unpadded_lines(result.stdout)[1..] == [
+      "B 0.00 0.01 gravel empty",
+      "",
+      "1 disagreement, over 0.01 m of the 8.00 m logged in 2 cores.",
+    ]
+  })
+}
+
 test "check points out a rock that the history doesn't have" with scenarios {
   with_tool(() => {
     write_file("cores", "core A at 0 0 70\n0 1 Gravel\n1 2 empty\n2 3 Gravel")

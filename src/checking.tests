@@ -1,0 +1,100 @@
+import ./cores { read_cores }
+import ./geometry { Place }
+import ./language { read_history }
+import ./model { Site, Step, content_below, history_text }
+
+// What a piece of core is logged as. `faithful` is whatever the model has at the piece's top.
+type Entry = lost | faithful | empty | granite | shale
+type Centimetres = Int where 1 <= it <= 40
+type Tolerance = Int where 0 <= it <= 40
+type Pieces = List<(Entry, Centimetres)> where it.size <= 12
+
+// One centimetre of a core, with what was drilled and what the model predicts.
+data Sample { depth: Int, piece: Int, drilled: Text, predicted: Text }
+
+// Returns the samples of a core, which has none where it was lost.
+fn samples_of(steps: [Step], collar: Place, pieces: Pieces) -> List<Sample> {
+  var samples = List<Sample>(), top = 0
+
+  // Every core has to have an interval.
+  for piece, (entry, length) in pieces + [(Entry.faithful, 1)] {
+    drilled: Text = if entry == :faithful { content_below(steps, collar, top) } else { entry.name }
+    for depth in top..top + length {
+      predicted = content_below(steps, collar, depth)
+      if entry != :lost { samples.push(Sample { depth, piece, drilled, predicted }) }
+    }
+
+    top += length
+  }
+
+  samples
+}
+
+fn extent(run: [Sample]) -> Text {
+  "{Metres.units(run[0].depth)} {Metres.units(run[run.size - 1].depth + 1)}"
+}
+
+// Returns how many centimetres the disagreement at `depth` goes on for, both up and down.
+fn stretch_at(wrong: Set<Int>, depth: Int) -> Int {
+  var above = depth, below = depth
+  while wrong.has(above) { above -= 1 }
+  while wrong.has(below) { below += 1 }
+  below - above - 1
+}
+
+test "the report matches a model that looks at each centimetre of each core" (
+  steps: List<Step>,
+  holes: [(Site, Pieces); 3],
+  given: Tolerance?,
+) {
+  tolerance = given else 0
+  var file = "", rows = List<Text>(), logged = 0, disagreeing = 0, tolerated = 0
+  for number, (site, pieces) in holes {
+    collar = site.place()
+    samples = samples_of(steps, collar, pieces)
+    logged += samples.size
+    file += "core BH{number} at {collar.x} {collar.y} {collar.z}\n"
+    for run in samples.chunks_by(sample => sample.piece) {
+      file += "{extent(run)} {run[0].drilled}\n"
+    }
+
+    wrong = Set.of(samples.filter(each => each.drilled != each.predicted).map(each => each.depth))
+    for run in samples.chunks_by(sample => (sample.piece, Text(sample.predicted))) {
+      if not wrong.has(run[0].depth) { continue }
+      if stretch_at(wrong, run[0].depth) > tolerance {
+        rows.push("BH{number} {extent(run)} {run[0].drilled} {run[0].predicted}")
+        disagreeing += run.size
+      } else {
+        tolerated += 1
+      }
+    }
+  }
+
+  all_cores = "the {Metres.units(logged)} m logged in 3 cores."
+  count = rows.size.with_noun("disagreement", "disagreements")
+  var expected: List<Text> = if rows.is_empty() {
+    ["No disagreements in {all_cores}"]
+  } else {
+    [Text("core from to drilled predicted")]
+      + rows
+      + [Text(""), "{count}, over {Metres.units(disagreeing)} m of {all_cores}"]
+  }
+
+  if tolerated > 0 {
+    expected.push(
+      "That leaves out {tolerated} within the tolerance of {Metres.units(tolerance)} m."
+    )
+  }
+
+  history = history_text(steps)
+  if file.contains("shale") and not history.contains("shale") {
+    expected.push("The history never deposits shale.")
+  }
+
+  events = read_history(history).events
+  cores = read_cores(file)
+  verdict = check(events, cores, Metres.units(tolerance))
+  text = report(verdict, events, cores, Metres.units(tolerance))
+  expect text.lines().map(line => line.words().list().join(" ")) == expected
+  expect verdict.agrees == rows.is_empty()
+}
