@@ -55,6 +55,14 @@ test "a line with a word missing, or one too many, is refused" {
   }
 }
 
+test "a core with no intervals is refused wherever it is" {
+  expect refusal("core A at 0 0 0\ncore B at 0 0 0\n0 1 marl") == "1: core A has no intervals"
+}
+
+test "only the exact word empty means a cavity" {
+  expect read_cores("core A at 0 0 0\n0 1 Empty")[0].log[0].rock == some("Empty")
+}
+
 test "a file has to begin with a core" {
   expect refusal("") == "1: the file has no cores"
   expect refusal("0 1 marl") == `1: expected "core", but found "0"`

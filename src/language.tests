@@ -23,6 +23,7 @@ test "a thickness is measured from the last level surface" {
     ("deposit a to 10\nerode to 4\n", 6),
     ("deposit a to 10\nerode to 50\n", 12),
     ("{tilted}erode to 4\nerode to 7\n", 6),
+    ("{tilted}erode to 7\nerode to 4\n", 6),
     ("{tilted}erode to 4\ndeposit c to -3\n", -1),
   )
   expect rock("{before}deposit b 2 thick", 100, 0, top) == "b"
@@ -75,6 +76,21 @@ test "a compass point is the same as its bearing" {
     == read_history("{base}tilt 5 toward {bearing} about 1 2 3").events
 }
 
+test "the compass points go clockwise in even steps" {
+  rose = "N NNE NE ENE E ESE SE SSE S SSW SW WSW W WNW NW NNW"
+  for steps, point in rose.words().list() {
+    expect parse_bearing(point) == some(Degrees.units(2250 * steps))
+  }
+}
+
+test "a deposit is refused if it's no higher than the ground is filled" {
+  expect refusal("{base}deposit b to 9.99")
+    == "2: this lays no rock, since the ground is already filled up to 10.00"
+  expect refusal("{base}erode to 4\ndeposit b to 4")
+    == "3: this lays no rock, since the ground is already filled up to 4.00"
+  expect refusal("{base}erode to 4\ndeposit b to 4.01") == "accepted"
+}
+
 test "a history that can't be what was meant is refused" {
   expect refusal("# nothing") == "1: the history has no events"
   expect refusal("\nerode to 5\ndeposit a to 9")
@@ -101,6 +117,17 @@ test "a mistyped line is refused with its number" {
     ("erode dip 91", `expected an angle from 0 to 90, with at most two decimals, but found "91"`),
     ("tilt -1", `expected an angle from 0 to 180, with at most two decimals, but found "-1"`),
     ("tilt 5 toward 361", `expected a bearing from 0 to 360, or one such as NE, but found "361"`),
+    ("tilt 5 toward -10", `expected a bearing from 0 to 360, or one such as NE, but found "-10"`),
+    ("tilt 5.005", `expected an angle from 0 to 180, with at most two decimals, but found "5.005"`),
+    (
+      "tilt 180.01",
+      `expected an angle from 0 to 180, with at most two decimals, but found "180.01"`,
+    ),
+    (
+      "fault normal 3 dip 90.01",
+      `expected an angle from 0 to 90, with at most two decimals, but found "90.01"`,
+    ),
+    ("tilt 5 toward N through 0 0 0", `expected "about", but found "through"`),
     ("fault thrust 3", `expected normal, reverse, left or right, but found "thrust"`),
     ("fault normal -3", "a thickness or a slip has to be more than 0"),
   )
@@ -127,6 +154,21 @@ test "a line with a word missing, or one too many, is refused" {
     more.insert(position, "7")
     expect refusal(before + fewer.join(" ")).starts_with("{index + 1}: ")
     expect refusal(before + more.join(" ")).starts_with("{index + 1}: ")
+  }
+}
+
+test "a word with a stray letter is refused, unless it's a rock's name" {
+  lines = every_statement.lines()
+  index = each(0..6)
+  before = lines[..index].map(line => "{line}\n").join("")
+  words = lines[index].words().map(word => Text(word))
+  for position, word in words {
+    if words[0] == "deposit" and position == 1 { continue }
+    for mistyped in ["{word}q", "q{word}"] {
+      var changed = copy words
+      changed[position] = mistyped
+      expect refusal(before + changed.join(" ")).starts_with("{index + 1}: ")
+    }
   }
 }
 
