@@ -81,3 +81,28 @@ test "a fault slides along its plane, so it opens no gap" (
   expect fault.slip.dot(fault.plane.upward).abs() < 1e-9
   expect (fault.slip.length() - F64(distance)).abs() < 1e-9
 }
+
+type Turn = Degrees where 0 <= it <= 180
+
+// Returns the unit vector that descends at an angle along a bearing, by textbook trigonometry.
+fn descending(angle: Degrees, toward: Degrees) -> Point {
+  (lean, bearing) = (F64(angle).to_radians(), F64(toward).to_radians())
+  vec3(lean.cos() * bearing.sin(), lean.cos() * bearing.cos(), -lean.sin())
+}
+
+test "a tilt turns by its whole angle, to the last hundredth of a degree" (
+  angle: Turn,
+  toward: Bearing,
+) {
+  tilt = Tilt(origin, Slope { dip: angle, toward })
+  expect is_near(tilt.undo(descending(angle, toward)), descending(0, toward))
+}
+
+test "a fault of any size slips by its whole distance, straight down its dip" (
+  dip: Dip,
+  toward: Bearing,
+  length: Length,
+) {
+  fault = Fault(origin, Slope { dip, toward }, :normal, length.abs())
+  expect (fault.slip - descending(dip, toward).scale(F64(length.abs()))).length() < 1e-6
+}

@@ -156,6 +156,24 @@ test "section draws between two places" with scenarios {
   })
 }
 
+test "a section runs from left to right, on 61 by 21 points unless it's told" with scenarios {
+  with_tool(() => {
+    result = run_command("section history --from 0 0 --to 300 0 --top 80 --bottom 0")
+    lines = result.stdout.lines()
+    expect lines[..2]
+      == ["From (0.00, 0.00) to (300.00, 0.00)", "Columns are 5 m apart, and rows 4 m"]
+    expect lines[5] == "72.00 |{"+".repeat(35)}"
+  })
+}
+
+test "a section of more rocks than there are symbols is refused" with scenarios {
+  with_tool(() => {
+    write_file("many", List.filled_by(3000, bed => "deposit rock{bed} to {bed}\n").join(""))
+    expect run_command("section many --from 0 0 --to 1 0 --top 1 --bottom 0")
+      == refused("the history has more rocks than there are symbols to draw with")
+  })
+}
+
 test "a section needs a width and a height" with scenarios {
   (options, message) = each(
     ("--to 0 0 --top 9", "--from and --to have to be different places"),

@@ -136,6 +136,16 @@ test "labels never run together" {
   expect ruler(section, 0).lines()[1] == "  0         32258064.52         96774193.55"
 }
 
+test "a section of many rocks gives each its own symbol, and has them all in its key" {
+  history = List.filled_by(40, bed => "deposit rock{bed} to {bed}\n").join("")
+  section = Section { from: (0, 0), to: (1, 0), top: 39, bottom: 0, columns: 2, rows: 40 }
+  text = drawing(history, section)
+  lines = text.lines()
+  symbols = lines[3..43].map(line => line.char_list()[7])
+  expect Set.of(symbols).size == 40
+  for row, symbol in symbols { expect lines[46 + row] == "  {symbol} rock{39 - row}" }
+}
+
 test "no two rocks share a symbol, even when there are very many" {
   expect Set.of(first_symbols(1000)).size == 1000
   expect first_symbols(10_000) fails TooManyRocks {}

@@ -29,5 +29,12 @@ expect_text out limestone
 expect_exit 2 "$PROGRAM" at missing 0 0 5
 expect_text err 'no such file or folder'
 
+# A report that was lost mustn't look like a check that passed. Not every system has /dev/full.
+if [ -c /dev/full ]; then
+  printf 'core A at 0 0 10\n0 10 limestone\n' > cores
+  expect_exit 2 sh -c '"$PROGRAM" check history cores > /dev/full'
+  expect_text err 'the output is incomplete'
+fi
+
 expect_exit 0 "$PROGRAM" --help
 expect_text out usage
