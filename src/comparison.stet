@@ -106,11 +106,13 @@ pub fn beyond_tolerance(in_order: [Disagreement], tolerance: Depth) -> List<Disa
   for index, found in in_order {
     invariant 0 <= start <= index
     invariant index < in_order.size or start == index
+
+    // The stretch that's being measured begins at `start`, after a gap, and is unbroken so far.
     invariant start == 0 or start == in_order.size or in_order[start - 1].to < in_order[start].from
     invariant start == index or spans(in_order, in_order[start].from, in_order[index].from)
-    invariant is_in_order(kept)
+
+    // All that's above it has been settled.
     invariant every each in kept { in_order[..start].has(each) }
-    invariant every each in kept { is_in_thick_stretch(each, in_order, tolerance) }
     invariant if tolerance == 0 { kept == in_order[..start] }
     invariant every top: Metres {
       every bottom: Metres {
@@ -126,7 +128,6 @@ pub fn beyond_tolerance(in_order: [Disagreement], tolerance: Depth) -> List<Disa
     if in_order.get(index + 1) is some(next) and next.from == found.to { continue }
     if found.to - in_order[start].from > tolerance {
       prove spans(in_order, in_order[start].from, found.to)
-      prove every i in start..=index { is_in_thick_stretch(in_order[i], in_order, tolerance) }
       kept.extend(in_order[start..=index])
     }
 

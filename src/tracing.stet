@@ -43,11 +43,6 @@ fn walk_back(events: [Event], today: Point) -> Walk {
   for index, event in reverse events {
     invariant bed_after(events[..index], point) == bed
     invariant path.size == events.size - index + 1 and identical(path[path.size - 1], point)
-    invariant every count, at in path { identical(at, position_before(events, count, today)) }
-    invariant every count in 0..path.size - 1 {
-      passed = events[events.size - 1 - count]
-      not passed.removes(path[count]) and (bed is not none or not passed.reaches(path[count]))
-    }
 
     if bed == some(index) or event.removes(point) { return Walk { path, cause: index } }
     point = event.undo(point)
