@@ -15,7 +15,8 @@ SPEC.md is a brief, so these were decided without the geologist.
 3. A new bed never replaces rock that's already there, and erosion only ever takes rock away.
 4. A predicted borehole covers its whole depth, with no gaps and no overlaps.
 5. A borehole or a section shows the same rock that I get by asking about each of its points.
-6. Every place where a core differs from the prediction is reported, and no other place is.
+6. Every place where a core differs from the prediction is reported once, and no other place is. Only
+   a tolerance that I ask for leaves any out.
 7. A line that I mistyped is refused with its number, and never skipped or guessed at.
 
 ## Other rules that a user would notice
@@ -26,7 +27,9 @@ SPEC.md is a brief, so these were decided without the geologist.
 - Planes have no edges: a fault or an erosion surface crosses the whole map.
 - Names are compared exactly, so `Marl` isn't `marl`. `check` points out any logged rock that the
   history never deposits. No rock may be named `empty`.
-- A length beyond 100,000 km is refused, as is one with more than two decimals. Neither is rounded.
+- A length beyond 100,000 km is refused, as is one that isn't a whole number of centimetres. Neither
+  is rounded. `1.230` and `1e2` are exact, so they're accepted.
+- A file that isn't UTF-8 is refused as a whole, with no line number.
 - A borehole is traced at every whole centimetre, so its time grows with its depth. A contact between
   two centimetres is given at the deeper one, and a sliver that lies between two is missed.
 - An interval includes its top but not its bottom. Touching beds of one rock make one interval.
@@ -36,6 +39,7 @@ SPEC.md is a brief, so these were decided without the geologist.
 - `--tolerance` is 0 unless it's given, and `check` says how many disagreements it left out.
 - A section shows one point for each character, rounded to the centimetre, so a bed that's thinner
   than a row can be missed. Empty is blank, and a fault shows only by the beds that it offsets.
+- A section's ruler gives the straight distance on the map from its left end.
 - A section's key lists every rock in the history, and all its sections use the same symbols. They
   run out at well over a thousand rocks, and then `section` is refused.
 - `trace` gives a position only on the lines of events that moved the point by over a micrometre.

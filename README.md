@@ -130,12 +130,30 @@ Proved, for every history:
 - An event never moves or cuts rock that formed after it. Wherever the older events left no rock of
   their own, the ground is what the newer ones would have made alone.
 - A deposit never replaces rock, and erosion never adds or changes any.
-- A predicted borehole's intervals cover its whole depth without gaps or overlaps, and each has the
-  rock that's found at every whole centimetre in it.
-- Before any tolerance is applied, a core's disagreements take in every logged centimetre that
-  differs from the history, and no other.
+- A predicted borehole's intervals cover its whole depth without gaps or overlaps. At every whole
+  centimetre, it has the rock of the point that's that far straight below the collar.
+- A trace undoes the events one at a time, each from where the last one left the point. It stops at
+  the deposit that made the point's rock. For an empty point, it stops at the newest erosion that
+  cut through it, or goes all the way back if none did.
+- A section's points are evenly spaced, each coordinate to the nearest centimetre.
+- A core's log is in order of depth, with no overlaps.
+- With no tolerance, `check` finds every logged centimetre that differs from the history, and no
+  other. With one, it finds the whole of each unbroken stretch that's thicker, and nothing else.
+- Each core's disagreements name the right two rocks, run down the hole, and never repeat or
+  overlap. Their total in metres is the sum of their lengths, and the check passes just when there
+  are none.
 
-Those proofs take the geometry as given: which side of a plane a point is on (and so the rule for
-boundaries), where a tilt or a fault moves it, and which point a depth stands for. That's only
-tested, with cases worked by hand and against a separate model that runs random histories forward.
-Reading the files, drawing sections, the tolerance, and all that's printed are only tested too.
+The proofs are about calls that finish, and they stop at these places. The rest is only tested.
+- **The geometry.** The proofs take as given how a place becomes floating-point numbers, which side
+  of a plane it's on, and where a tilt or a fault moves it. So the micrometre at a boundary is only
+  tested, from both sides and across the whole map. The geometry is compared with cases worked by
+  hand, and with a separate model that runs random histories forward.
+- **What goes in.** The proofs begin with the events and cores that were read. That those are what
+  the files say, and that a mistyped line is refused, is tested, as is the command line.
+- **What comes out.** The proofs end before anything is printed. What `at`, `trace`, `borehole`,
+  `section` and `check` print is compared with the model on random histories. That includes which
+  lines of a trace give a position, a section's symbols and key, and the counts and the logged
+  length in a check. A section's ruler and the exit codes are tested by examples.
+
+It's checked at run time that lengths and depths are in range, that a logged interval ends deeper
+than it starts, and that a section has a width and a height.
