@@ -30,6 +30,18 @@ test "a thickness is measured from the last level surface" {
   expect rock("{before}deposit b 2 thick", 100, 0, top + 0.01) == "empty"
 }
 
+test "a bed in a far hollow doesn't lower the cover on an erosion surface" {
+  text = "{tilted}deposit clay to -50\nerode to 4\ndeposit b 2 thick"
+  expect rock(text, 0, 0, 4) == "a"
+  expect rock(text, 0, 0, 6) == "b"
+  expect rock(text, 0, 0, 6.01) == "empty"
+}
+
+test "an erosion that's above all the rock leaves no level to measure from" {
+  text = "{base}fault normal 2 dip 90 toward E through 0 0 0\nerode to 50\ndeposit b 2 thick"
+  expect refusal(text).starts_with("4: there's no level ground")
+}
+
 test "erosion can slope" {
   text = "{base}erode dip 45 toward S through 0 5 0"
   expect rock(text, 0, 0, -5) == "a"
