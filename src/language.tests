@@ -1,7 +1,7 @@
 import tasks
 import vectors { vec3 }
 import ./history { rock_at }
-import ./model { Life, Spot, Step, history_text, run_forward }
+import ./model { Amount, Life, Small, Spot, Step, content_at, history_text, run_forward }
 
 fn rock(text: Str, x: Metres, y: Metres, z: Metres) -> Text {
   events = read_history(text).events
@@ -40,6 +40,40 @@ test "a bed in a far hollow doesn't lower the cover on an erosion surface" {
 test "an erosion that's above all the rock leaves no level to measure from" {
   text = "{base}fault normal 2 dip 90 toward E through 0 0 0\nerode to 50\ndeposit b 2 thick"
   expect refusal(text).starts_with("4: there's no level ground")
+}
+
+test "wherever an erosion cut rock, the bed that covers it is as thick as it says" (
+  steps: List<Step>,
+  z: Small,
+  thickness: Amount,
+) {
+  text = "{history_text(steps)}erode to {z}\ndeposit cover {thickness} thick"
+  (base_z, top) = (Metres(z), Metres(z + thickness))
+  for x in [Metres(-100), 0, 100] {
+    for y in [Metres(-100), 0, 100] {
+      if content_at(steps, Place { x, y, z: base_z + 0.01 }) == "empty" { continue }
+      expect rock(text, x, y, base_z + 0.01) == "cover" and rock(text, x, y, top) == "cover"
+      expect rock(text, x, y, top + 0.01) == "empty"
+    }
+  }
+}
+
+// Returns the newest event of a history, or none if the history is refused.
+fn newest_event(text: Str) -> Event? {
+  history = read_history(text) catch _ { return none }
+  history.events.last()
+}
+
+test "an erosion that's above all the rock makes no difference to the next bed" (
+  steps: List<Step>,
+  thickness: Amount,
+) {
+  // A tilt would raise rock to every height. No other step adds more than 6 m.
+  untilted = steps.filter(step => step is not :tilt(_, _))
+  before = history_text(untilted)
+  cover = "deposit cover {thickness} thick"
+  expect newest_event("{before}erode to {6 * untilted.size}\n{cover}")
+    == newest_event("{before}{cover}")
 }
 
 test "erosion can slope" {
