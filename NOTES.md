@@ -23,7 +23,9 @@ SPEC.md is a brief, so these were decided without the geologist.
 - A history has to begin with a deposit, and a deposit is refused if the deposits just before it have
   already filled the ground to its top. Both usually mean that the history was written newest first.
 - `T thick` is refused straight after a tilt, a fault or a sloping erosion, since no level is left to
-  measure from. After an `erode to` that's above the last level, it measures from that lower level.
+  measure from. After an `erode to`, it measures from that surface, unless the erosion is above all
+  the rock and so changes nothing. To judge that, a tilt is taken to raise rock to every height, a
+  reverse fault to raise the highest rock, and a sloping erosion to spare it.
 - Planes have no edges: a fault or an erosion surface crosses the whole map.
 - Names are compared exactly, so `Marl` isn't `marl`. `check` points out any logged rock that the
   history never deposits. No rock may be named `empty`.

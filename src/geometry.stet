@@ -27,6 +27,9 @@ const boundary_width = 1e-6
 // Rounding can nudge a point that a tilt leaves where it is, so this allows the same margin.
 pub fn are_apart(a: Point, b: Point) -> Bool { (a - b).length() > boundary_width }
 
+// Compares two elevations, with that margin too.
+pub fn is_higher(a: F64, b: F64) -> Bool { a - b > boundary_width }
+
 // An angle below the horizontal, and the compass bearing that it descends toward.
 pub data Slope { dip: Degrees, toward: Degrees }
 
@@ -89,6 +92,9 @@ pub fn Fault.new(through: Place, slope: Slope, sense: Sense, distance: Metres) -
 
   Fault { plane: Plane(through, slope), slip: direction.scale(F64(distance)) }
 }
+
+// Returns the most that the fault raises any rock.
+pub fn Fault.uplift(self) -> F64 { max(@slip.z, 0.0) }
 
 // Returns where a point was before the fault slipped. Sliding along a plane doesn't change which
 // side of it a point is on, so the side can be read off afterward.

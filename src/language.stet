@@ -1,5 +1,5 @@
 // Reads a history from its text. README.md describes the language.
-import ./geometry { Degrees, Fault, Metres, Place, Plane, Sense, Slope, Tilt, level }
+import ./geometry { Degrees, Fault, Metres, Place, Plane, Sense, Slope, Tilt, is_higher, level }
 import ./history { Event }
 import ./words { Line, Mistake, read_lines }
 
@@ -10,13 +10,14 @@ pub data History { events: List<Event>, lines: List<Line> } where lines.size == 
 pub const empty = "empty"
 
 // What the events so far have left for the next bed to rest on.
-type Floor =
-  | uneven
-  | planed(Metres)  // there's no rock above this level, though there may be hollows below it
-  | filled(Metres)  // there's no hollow below this level, though there may be hills above it
+type Floor {
+  base: Metres? = none,    // the level that a thickness is measured from
+  filled: Metres? = none,  // there's no hollow below this level
+  peak: F64,               // there's no rock above this elevation
+}
 
 pub fn read_history(text: Str) -> History {
-  var lines = read_lines(text), events = List<Event>(), floor = Floor.uneven
+  var lines = read_lines(text), events = List<Event>(), floor = Floor { peak: -F64.infinity() }
   for edit line in lines {
     event = read_event(edit line, edit floor)
     line.finish()
@@ -41,12 +42,13 @@ fn read_event(edit line: Line, edit floor: Floor) -> Event {
     :deposit => read_deposit(edit line, edit floor)
     :erode => read_erosion(edit line, edit floor)
     :tilt => {
-      floor = :uneven
+      floor = Floor { peak: F64.infinity() }  // Beds have no edges, so they now rise forever.
       :tilt(read_tilt(edit line))
     }
     :fault => {
-      floor = :uneven
-      :fault(read_fault(edit line))
+      fault = read_fault(edit line)
+      floor = Floor { peak: floor.peak + fault.uplift() }
+      :fault(fault)
     }
   }
 }
@@ -60,17 +62,17 @@ fn read_deposit(edit line: Line, edit floor: Floor) -> Event {
   } else {
     thickness = read_positive(edit line, "\"to\" or a thickness")
     line.keyword("thick")
-    (:planed(base) | :filled(base)) = floor else fail line.mistake(
+    base = floor.base else fail line.mistake(
       "there's no level ground to measure a thickness from, so write \"deposit {rock} to ELEVATION\""
     )
     base + thickness
   }
 
-  if floor is :filled(full) and top <= full {
+  if floor.filled is some(full) and top <= full {
     fail line.mistake("this lays no rock, since the ground is already filled up to {full}")
   }
 
-  floor = :filled(top)
+  floor = Floor { base: top, filled: top, peak: max(floor.peak, F64(top)) }
   :deposit(rock, level_plane(top))
 }
 
@@ -79,10 +81,10 @@ fn read_deposit(edit line: Line, edit floor: Floor) -> Event {
 fn read_erosion(edit line: Line, edit floor: Floor) -> Event {
   if line.accept("to") {
     z = line.length("an elevation")
-    floor = match floor {
-      :uneven => :planed(z)
-      :planed(before) => :planed(min(before, z))
-      :filled(before) => :filled(min(before, z))
+
+    // An erosion that's above all the rock leaves the ground as it was.
+    if not is_higher(F64(z), floor.peak) {
+      floor = Floor { base: z, filled: floor.filled.map(full => min(full, z)), peak: F64(z) }
     }
 
     return :erosion(level_plane(z))
@@ -91,7 +93,7 @@ fn read_erosion(edit line: Line, edit floor: Floor) -> Event {
   if not line.accept("dip") { fail line.expected("\"to\" or \"dip\"") }
   slope = read_slope(edit line, max_dip: 90)
   line.keyword("through")
-  floor = :uneven
+  floor = Floor { peak: floor.peak }
   :erosion(Plane(line.place(), slope))
 }
 

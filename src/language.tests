@@ -16,6 +16,9 @@ fn refusal(text: Str) -> Text {
 const base = "deposit a to 10\n"
 const tilted = "deposit a to 10\ntilt 45 toward E about 0 0 10\n"
 
+// The ground is at 15 in the west, and at 10 in the east.
+const raised = "deposit a to 10\nfault reverse 10 dip 30 toward W through 0 0 0\n"
+
 test "a thickness is measured from the last level surface" {
   (before, top): (Str, Metres) = each(
     (base, 12),
@@ -25,6 +28,10 @@ test "a thickness is measured from the last level surface" {
     ("{tilted}erode to 4\nerode to 7\n", 6),
     ("{tilted}erode to 7\nerode to 4\n", 6),
     ("{tilted}erode to 4\ndeposit c to -3\n", -1),
+    ("{tilted}erode to 4\ndeposit c to -3\nerode to 7\n", -1),
+    ("{tilted}erode to 4\ndeposit c to -3\nerode to 4\n", 6),
+    ("{raised}erode to 15\n", 17),
+    ("{raised}deposit c to 11\nerode to 15.01\n", 13),
   )
   expect rock("{before}deposit b 2 thick", 100, 0, top) == "b"
   expect rock("{before}deposit b 2 thick", 100, 0, top + 0.01) == "empty"
