@@ -93,6 +93,15 @@ test "trace says why a point is empty" with scenarios {
   })
 }
 
+test "trace doesn't blame an erosion that found the point already empty" with scenarios {
+  with_tool(() => {
+    // Both are above the surface on line 11, but the gravel that it cut only went up to 75.
+    expect run_command("trace history 0 0 79").stdout.ends_with("empty, from line 9: erode to 66\n")
+    expect run_command("trace history 0 0 500").stdout
+      .ends_with("empty, since no deposit ever reached it\n")
+  })
+}
+
 test "borehole lists the intervals from the collar down" with scenarios {
   expected = """
      from     to  thickness  top z  rock
