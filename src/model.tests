@@ -154,7 +154,7 @@ fn carried(grain: Grain, step: Step, sign: Int = 1) -> Grain {
 }
 
 // `path` has where a grain is after each line of the history. `cause` is the number of the line
-// that last filled it or cut through it, or 0 if none did.
+// that last filled it or emptied it, or 0 if none did.
 pub data Life { path: List<Grain>, content: Text, cause: Int }
 
 // Follows a place that's at `start` before any step.
@@ -163,7 +163,10 @@ pub fn run_forward(steps: [Step], start: Grain) -> Life {
   if start.z <= F64(basement_top) + 1e-6 { life = Life { ..life, content: "granite", cause: 1 } }
   for index, step in steps {
     line = index + 2
-    if is_eroded(grain, step) { life = Life { ..life, content: "empty", cause: line } }
+    if is_eroded(grain, step) and life.content != "empty" {
+      life = Life { ..life, content: "empty", cause: line }
+    }
+
     if step is :deposit(rock, _) and life.content == "empty" {
       if grain.z <= F64(deposit_top(steps, index)) + 1e-6 {
         life = Life { ..life, content: rock.name, cause: line }

@@ -23,19 +23,23 @@ fn walk_back(events: [Event], today: Point) -> Walk {
     identical(point, position_before(events, count, today))
   }
 
-  // Rock is put down to the deposit that `at` names, and emptiness to an erosion that cut there.
+  // Rock is put down to the deposit that `at` names, and emptiness to an erosion that took rock
+  // away from there.
   claim match (bed_after(events, today), result.cause) {
     (some(bed), cause) => cause == some(bed)
-    (none, some(cause)) =>
-      0 <= cause < events.size and events[cause].removes(result.path[result.path.size - 1])
+    (none, some(cause)) => {
+      point = result.path[result.path.size - 1]
+      0 <= cause < events.size
+        and events[cause].removes(point)
+        and bed_after(events[..cause], point) is not none
+    }
     (none, none) => true
   }
 
-  // It never passes an erosion that cut the point, nor a deposit that would have filled it.
-  claim every count in 0..result.path.size - 1 {
-    event = events[events.size - 1 - count]
-    not event.removes(result.path[count])
-      and (bed_after(events, today) is not none or not event.reaches(result.path[count]))
+  // It never passes an event that filled or emptied the point: all the way back, the point holds
+  // just what it holds today.
+  claim every count, point in result.path {
+    bed_after(events[..events.size - count], point) == bed_after(events, today)
   }
 
   bed = bed_at(events, today)
