@@ -45,5 +45,3 @@ SPEC.md is a brief, so these were decided without the geologist.
 - A section's key lists every rock in the history, and all its sections use the same symbols. They
   run out at well over a thousand rocks, and then `section` is refused.
 - `trace` gives a position only on the lines of events that moved the point by over a micrometre.
-- `trace` puts an empty point down to the newest erosion that cut through it, even if it was already
-  empty by then.

@@ -133,8 +133,8 @@ Proved, for every history:
 - A predicted borehole's intervals cover its whole depth without gaps or overlaps. At every whole
   centimetre, it has the rock of the point that's that far straight below the collar.
 - A trace undoes the events one at a time, each from where the last one left the point. It stops at
-  the deposit that made the point's rock. For an empty point, it stops at the newest erosion that
-  cut through it, or goes all the way back if none did.
+  the deposit that made the point's rock. For an empty point, it stops at the erosion that last took
+  rock from it, or goes all the way back if it never held any.
 - A section's points are evenly spaced, each coordinate to the nearest centimetre.
 - A core's log is in order of depth, with no overlaps.
 - With no tolerance, `check` finds every logged centimetre that differs from the history, and no

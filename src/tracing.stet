@@ -48,7 +48,9 @@ fn walk_back(events: [Event], today: Point) -> Walk {
     invariant bed_after(events[..index], point) == bed
     invariant path.size == events.size - index + 1 and identical(path[path.size - 1], point)
 
-    if bed == some(index) or event.removes(point) { return Walk { path, cause: index } }
+    // This doesn't take quadratic time, since bed_at stops at the next erosion over the point.
+    took_rock = event.removes(point) and bed_at(events[..index], point) is not none
+    if bed == some(index) or took_rock { return Walk { path, cause: index } }
     point = event.undo(point)
     path.push(point)
   }

@@ -27,6 +27,11 @@ expect_last_line rock1
 "$PROGRAM" trace long 99999010 -99999000 0.5 > out
 expect_last_line "rock1, from line 1: deposit rock1 to 1"
 
+# Each of these erosions is above the rock, so a trace has to look past them all.
+awk 'BEGIN { print "deposit a to 0"; for (z = 1; z <= 200000; z++) print "erode to", z }' > eroded
+"$PROGRAM" trace eroded 0 0 999999 > out
+expect_last_line "empty, since no deposit ever reached it"
+
 write_history 20 > history
 "$PROGRAM" borehole history 99999010 -99999000 20 12000 > out
 expect_last_line "19.00  12000.00   11981.00   1.00  rock1"
