@@ -52,6 +52,13 @@ test "a file that can't be used is reported" with scenarios {
   })
 }
 
+test "a degree sign that was saved in Latin-1 is refused with its line's number" with scenarios {
+  with_tool(() => {
+    write_file("bad", concat(["deposit a to 1\n\n# It dips 8", [u8(0xb0)], "\ndeposit b to 2\n"]))
+    expect run_command("at bad 0 0 0") == refused("bad:3: the line isn't UTF-8 text")
+  })
+}
+
 test "a wrong command line exits with 2" with scenarios {
   arguments = each("", "at history 0 0", "at history 0 0 0.001", "at history 0 0 1e9")
   with_tool(() => {
