@@ -204,6 +204,29 @@ test "a section needs a width and a height" with scenarios {
 
 const example_cores: [u8] = embed "../examples/quarry.cores"
 
+type NotAscii = u8 where it >= 0x80
+
+test "a stray byte anywhere in either file is refused with its line's number" (
+  in_cores: Bool,
+  position: u16,
+  stray: NotAscii,
+) with scenarios {
+  (name, sample): (Str, [u8]) = if in_cores {
+    ("cores", example_cores)
+  } else {
+    ("history", example)
+  }
+
+  at = Int(position) % (sample.size + 1)
+  line_number = sample[..at].split('\n').count()
+  with_tool(() => {
+    write_file("cores", example_cores)
+    write_file(name, concat([sample[..at], [stray], sample[at..]]))
+    expect run_command("check history cores")
+      == refused("{name}:{line_number}: the line isn't UTF-8 text")
+  })
+}
+
 test "check lists the disagreements, and exits with 1" with scenarios {
   expected = """
     core   from     to  drilled  predicted
