@@ -31,7 +31,7 @@ SPEC.md is a brief, so these were decided without the geologist.
   history never deposits. No rock may be named `empty`.
 - A length beyond 100,000 km is refused, as is one that isn't a whole number of centimetres. Neither
   is rounded. `1.230` and `1e2` are exact, so they're accepted.
-- A file that isn't UTF-8 is refused as a whole, with no line number.
+- Files have to be UTF-8, even in their comments.
 - A borehole is traced at every whole centimetre, so its time grows with its depth. A contact between
   two centimetres is given at the deeper one, and a sliver that lies between two is missed.
 - An interval includes its top but not its bottom. Touching beds of one rock make one interval.

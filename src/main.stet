@@ -10,7 +10,7 @@ import ./history { rock_at }
 import ./language { History, empty, read_history }
 import ./section { Section }
 import ./tracing
-import ./words { Mistake }
+import ./words { Mistake, decode }
 
 // Finds the rock at any point by undoing a history of geological events, newest first.
 // Lengths are in metres: X runs east, Y runs north and Z is the elevation.
@@ -37,8 +37,8 @@ CheckOptions is cli.Cli { tolerance as "--tolerance METRES" }
 type Trouble { message: Text }
 
 fn load<T: Owned>(file: cli.File, read: fn(Str) -> T fails Mistake) -> T {
-  text = io.read_text(file.path()) catch e { fail Trouble { message: "{e.unquoted()}" } }
-  read(text) catch e {
+  contents = io.read(file.path()) catch e { fail Trouble { message: "{e.unquoted()}" } }
+  read(decode(contents)) catch e {
     fail Trouble { message: "{file.text()}:{e.line_number}: {e.message}" }
   }
 }

@@ -218,7 +218,7 @@ test "a stray byte anywhere in either file is refused with its line's number" (
   }
 
   at = Int(position) % (sample.size + 1)
-  line_number = sample[..at].split('\n').count()
+  line_number = 1 + sample[..at].count(byte => byte == '\n')
   with_tool(() => {
     write_file("cores", example_cores)
     write_file(name, concat([sample[..at], [stray], sample[at..]]))

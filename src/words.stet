@@ -7,6 +7,13 @@ pub data Mistake { line_number: Int, message: Text }
 // The words of one line, and how many of them have been read.
 pub type Line { pub readonly number: Int, words: List<Text>, position: Size = 0 }
 
+pub fn decode(contents: [u8]) -> Str {
+  if contents.utf8() is some(text) { return text }
+  at = contents.find_invalid_utf8() else panic("the bytes aren't UTF-8")
+  line_number = contents[..at].split('\n').count()
+  fail Mistake { line_number, message: "the line isn't UTF-8 text" }
+}
+
 // Returns the lines that have any words.
 pub fn read_lines(text: Str) -> List<Line> {
   var lines = List<Line>()
