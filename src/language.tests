@@ -171,6 +171,11 @@ test "a mistyped line is refused with its number" {
     ("tilt -1", `expected an angle from 0 to 180, with at most two decimals, but found "-1"`),
     ("tilt 5 toward 361", `expected a bearing from 0 to 360, or one such as NE, but found "361"`),
     ("tilt 5 toward -10", `expected a bearing from 0 to 360, or one such as NE, but found "-10"`),
+    ("tilt 5 toward 27e0", `expected a bearing from 0 to 360, or one such as NE, but found "27e0"`),
+    (
+      "deposit b 1e2 thick",
+      `expected "to" or a thickness in metres, with at most two decimals, but found "1e2"`,
+    ),
     ("tilt 5.005", `expected an angle from 0 to 180, with at most two decimals, but found "5.005"`),
     (
       "tilt 180.01",
