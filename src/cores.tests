@@ -1,3 +1,5 @@
+import ./typos { with_a_letter_in_a_number }
+
 fn refusal(text: Str) -> Text {
   _ = read_cores(text) catch e { return "{e.line_number}: {e.message}" }
   "accepted"
@@ -52,6 +54,16 @@ test "a line with a word missing, or one too many, is refused" {
       file[index] = mistyped
       expect refusal(file.join("\n")).starts_with("{index + 2}: ")
     }
+  }
+}
+
+test "no letter can go anywhere in any number" {
+  for mistyped in with_a_letter_in_a_number("core A at 120 -31 4.25") {
+    expect refusal("{mistyped}\n0 1 marl").starts_with("1: ")
+  }
+
+  for mistyped in with_a_letter_in_a_number("10 125.5 marl") {
+    expect refusal("core A at 0 0 0\n{mistyped}").starts_with("2: ")
   }
 }
 

@@ -2,6 +2,7 @@ import tasks
 import vectors { vec3 }
 import ./history { rock_at }
 import ./model { Amount, Life, Small, Spot, Step, content_at, history_text, run_forward }
+import ./typos { with_a_letter_in_a_number }
 
 fn rock(text: Str, x: Metres, y: Metres, z: Metres) -> Text {
   events = read_history(text).events
@@ -227,6 +228,15 @@ test "a word with a stray letter is refused, unless it's a rock's name" {
       changed[position] = mistyped
       expect refusal(before + changed.join(" ")).starts_with("{index + 1}: ")
     }
+  }
+}
+
+test "no letter can go anywhere in any number" {
+  lines = every_statement.lines()
+  index = each(0..6)
+  before = lines[..index].map(line => "{line}\n").join("")
+  for mistyped in with_a_letter_in_a_number(lines[index]) {
+    expect refusal(before + mistyped).starts_with("{index + 1}: ")
   }
 }
 
