@@ -30,7 +30,8 @@ SPEC.md is a brief, so these were decided without the geologist.
 - Names are compared exactly, so `Marl` isn't `marl`. `check` points out any logged rock that the
   history never deposits. No rock may be named `empty`.
 - A length beyond 100,000 km is refused, as is one that isn't a whole number of centimetres. Neither
-  is rounded. `1.230` and `1e2` are exact, so they're accepted.
+  is rounded. `1.230` is exact, so it's accepted.
+- A number in a file can't have an exponent, as `1e2` does. One on the command line can.
 - Files have to be UTF-8, even in their comments.
 - A borehole is traced at every whole centimetre, so its time grows with its depth. A contact between
   two centimetres is given at the deeper one, and a sliver that lies between two is missed.

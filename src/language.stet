@@ -1,7 +1,7 @@
 // Reads a history from its text. README.md describes the language.
 import ./geometry { Degrees, Fault, Metres, Place, Plane, Sense, Slope, Tilt, is_higher, level }
 import ./history { Event }
-import ./words { Line, Mistake, read_lines }
+import ./words { Line, Mistake, parse_number, read_lines }
 
 // `lines` has the line that each event was written on.
 pub data History { events: List<Event>, lines: List<Line> } where lines.size == events.size
@@ -134,7 +134,7 @@ fn read_slope(edit line: Line, max_dip: Int) -> Slope {
 }
 
 fn parse_angle(word: Str, most: Int) -> Degrees? {
-  angle = try Degrees.read(word)
+  angle = try parse_number<Degrees>(word)
   if 0 <= angle <= Degrees(most) { angle } else { none }
 }
 

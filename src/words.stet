@@ -63,8 +63,14 @@ pub fn Line.keyword(edit self, keyword: Str) {
   if not @accept(keyword) { fail @expected("\"{keyword}\"") }
 }
 
+// Reads a length or an angle. Decimal.read alone would take a stray e, as in 1e2, for an exponent.
+pub fn parse_number<D: Decimal>(word: Str) -> D? {
+  if word.bytes.any(byte => byte.is_letter()) { none } else { D.read(word) }
+}
+
 pub fn Line.length(edit self, wanted: Str) -> Length {
-  metres = @read("{wanted} in metres, with at most two decimals", word => Metres.read(word))
+  metres =
+    @read("{wanted} in metres, with at most two decimals", word => parse_number<Metres>(word))
   Length.of(metres) else fail @mistake("{metres} m is out of range, as the limit is 100,000 km")
 }
 
