@@ -67,6 +67,19 @@ test "a wrong command line exits with 2" with scenarios {
   })
 }
 
+test "a length that's out of range on the command line is refused with the limit" with scenarios {
+  (arguments, name) = each(
+    ("at history 0 0 100000000.01", "Z"),
+    ("trace history -100000000.01 0 0", "X"),
+    ("borehole history 0 0 0 100000000.01", "DEPTH"),
+    ("section history --from 0 0 --to 1 0 --top 100000000.01 --bottom 0", "--top"),
+    ("section history --from 0 100000000.01 --to 1 0 --top 1 --bottom 0", "--from"),
+  )
+  with_tool(() => {
+    expect run_command(arguments) == refused("{name}: has to be within 100,000 km (see --help)")
+  })
+}
+
 test "trace shows each event that's undone, and the one that made the rock" with scenarios {
   expected = """
     line  undone                                               x     y      z
