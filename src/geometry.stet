@@ -7,7 +7,7 @@ pub type Metres = Decimal(2)
 
 // A length or a coordinate that the user gives. The range holds any map grid, and keeps the
 // rounding of floats far below `boundary_width`.
-pub type Length = Metres where -max_length <= it <= max_length
+pub type Length = Metres where -max_length <= it <= max_length, "has to be within 100,000 km"
 pub const max_length: Metres = 100_000_000
 
 pub type Degrees = Decimal(2)
