@@ -7,6 +7,16 @@ SPEC.md is a brief, so these were decided without the geologist.
   sediment under water does, so it's thicker in hollows and missing on hills.
 - Are all her holes vertical? They're taken to be.
 - Is a centimetre fine enough? Lengths are given, and boreholes are read, in whole centimetres.
+- Should `T thick` be allowed after an erosion that leaves older hollows? It is, and it's measured
+  from the erosion surface, even if a bed lies lower in a hollow. The alternative is to refuse it.
+- How deep a hole, and how large a section, will she ever want? There's no limit but the 100,000 km
+  on a length, so a mistyped one isn't refused. A hole 1,000 km deep takes seconds, and an absurd
+  `--columns` fills the memory before it prints a row.
+- Should `check` forgive one centimetre at a contact? It doesn't, without `--tolerance 0.01`. A
+  contact at 14.142 m is predicted at 14.15, so a log of 14.14 disagrees. So does an exact log of
+  overturned beds, since each contact belongs to the older bed, which is then the one above it.
+- Should names that look alike be one name? They aren't if they differ by an invisible character, or
+  by how an accent was typed. `check` then lists a disagreement between two names that print alike.
 
 ## Rules that must always hold
 1. An event never moves or cuts rock that formed after it.
@@ -42,7 +52,8 @@ SPEC.md is a brief, so these were decided without the geologist.
 - `--tolerance` is 0 unless it's given, and `check` says how many disagreements it left out.
 - A section shows one point for each character, rounded to the centimetre, so a bed that's thinner
   than a row can be missed. Empty is blank, and a fault shows only by the beds that it offsets.
-- A section's ruler gives the straight distance on the map from its left end.
+- A section's ruler gives the straight distance on the map from its left end. It and the spacing in
+  the heading are rounded to the centimetre.
 - A section's key lists every rock in the history, and all its sections use the same symbols. They
   run out at well over a thousand rocks, and then `section` is refused.
 - `trace` gives a position only on the lines of events that moved the point by over a micrometre.

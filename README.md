@@ -121,7 +121,8 @@ of disagreement that's no thicker than it.
     2 disagreements, over 4.09 m of the 145.28 m logged in 3 cores.
     That leaves out 2 within the tolerance of 0.10 m.
 
-The exit code is 1 if `check` lists a disagreement, and 2 for a mistake in a file or in the command.
+The exit code is 1 if `check` lists a disagreement, and 2 for a mistake in a file or in the command,
+or if the answer couldn't be written.
 
 ## What's proved, and what's only tested
 Proved, for every history:
@@ -149,7 +150,8 @@ The proofs are about calls that finish, and they stop at these places. The rest 
   tested, from both sides and across the whole map. The geometry is compared with cases worked by
   hand, and with a separate model that runs random histories forward.
 - **What goes in.** The proofs begin with the events and cores that were read. That those are what
-  the files say, and that a mistyped line is refused, is tested, as is the command line.
+  the files say, and that a mistyped line is refused, is tested, as is the command line. So the
+  level that a thickness is measured from is only tested, by examples and on random histories.
 - **What comes out.** The proofs end before anything is printed. What `at`, `trace`, `borehole`,
   `section` and `check` print is compared with the model on random histories. That includes which
   lines of a trace give a position, a section's symbols and key, and the counts and the logged
