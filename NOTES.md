@@ -1,22 +1,7 @@
 # Notes
 
 ## Open questions
-SPEC.md is a brief, so these were decided without the geologist.
-- Is a tilt a rigid turn of all the ground? It's taken to be, so beds keep their true thickness.
-- Does a deposit drape the ground or fill it? It fills every empty place up to a level top, as
-  sediment under water does, so it's thicker in hollows and missing on hills.
-- Are all her holes vertical? They're taken to be.
-- Is a centimetre fine enough? Lengths are given, and boreholes are read, in whole centimetres.
-- Should `T thick` be allowed after an erosion that leaves older hollows? It is, and it's measured
-  from the erosion surface, even if a bed lies lower in a hollow. The alternative is to refuse it.
-- How deep a hole, and how large a section, will she ever want? There's no limit but the 100,000 km
-  on a length, so a mistyped one isn't refused. A hole 1,000 km deep takes seconds, and an absurd
-  `--columns` fills the memory before it prints a row.
-- Should `check` forgive one centimetre at a contact? It doesn't, without `--tolerance 0.01`. A
-  contact at 14.142 m is predicted at 14.15, so a log of 14.14 disagrees. So does an exact log of
-  overturned beds, since each contact belongs to the older bed, which is then the one above it.
-- Should names that look alike be one name? They aren't if they differ by an invisible character, or
-  by how an accent was typed. `check` then lists a disagreement between two names that print alike.
+None.
 
 ## Rules that must always hold
 1. An event never moves or cuts rock that formed after it.
@@ -28,19 +13,40 @@ SPEC.md is a brief, so these were decided without the geologist.
 6. Every place where a core differs from the prediction is reported once, and no other place is. Only
    a tolerance that I ask for leaves any out.
 7. A line that I mistyped is refused with its number, and never skipped or guessed at.
+8. A dig only takes rock away, only within its walls, and never rock that formed after it.
+9. Each volume is exactly the rock that holes at the squares' centres show just before the dig and
+   not just after it, so overlapping digs never count rock twice. Totals are exact sums.
+10. Digs make no difference to the answers for files that have none.
 
 ## Other rules that a user would notice
 - A history has to begin with a deposit, and a deposit is refused if the deposits just before it have
   already filled the ground to its top. Both usually mean that the history was written newest first.
-- `T thick` is refused straight after a tilt, a fault or a sloping erosion, since no level is left to
-  measure from. After an `erode to`, it measures from that surface, unless the erosion is above all
-  the rock and so changes nothing. To judge that, a tilt is taken to raise rock to every height, a
-  reverse fault to raise the highest rock, and a sloping erosion to spare it.
+- A deposit doesn't drape the ground. It's thicker in hollows, and missing on hills.
+- `T thick` is refused straight after a tilt, a fault, a sloping erosion or a dig, since no level is
+  left to measure from. After an `erode to`, it measures from that surface, even if a bed lies lower
+  in a hollow, unless the erosion is above all the rock and so changes nothing. To judge that, a tilt
+  is taken to raise rock to every height, a reverse fault to raise the highest rock, and a sloping
+  erosion or a dig to spare it.
+- A tilt is a rigid turn of all the ground, so beds keep their true thickness.
 - Planes have no edges: a fault or an erosion surface crosses the whole map.
-- Names are compared exactly, so `Marl` isn't `marl`. `check` points out any logged rock that the
-  history never deposits. No rock may be named `empty`.
+- The micrometre at a dig's wall is measured square to the wall, as it is for a plane. A point where
+  the wall meets the floor is on the floor, so it stays.
+- An outline closes by itself, so giving the first corner again at the end repeats it. A corner may
+  lie on the straight line between its neighbours. Whether an outline touches itself is judged
+  exactly, with no margin.
+- Any word can name a dig, even a rock's name. The names of digs, rocks and cores are separate.
+- The collar of a core that's `before` a dig is given as the ground lay then. Later tilts and faults
+  don't move it.
+- `volumes` reads each hole from the top down to a centimetre above the floor. Its time grows with
+  the dig's size up to the top, air included, so a top far above the ground is slow.
+- `--cell` is a length like any other, so `2.00` is accepted, and one beyond 100,000 km is refused.
+- Names are compared exactly, so `Marl` isn't `marl`, and nor is one that differs by an invisible
+  character or by how an accent was typed. `check` points out any logged rock that the history never
+  deposits, before or after any dig. No rock may be named `empty`.
 - A length beyond 100,000 km is refused, as is one that isn't a whole number of centimetres. Neither
   is rounded. `1.230` is exact, so it's accepted.
+- Nothing else limits a hole's depth, a section's size or a dig's. A hole 1,000 km deep takes
+  seconds, and an absurd `--columns` fills the memory before it prints a row.
 - A number in a file can't have an exponent, as `1e2` does. One on the command line can.
 - Files have to be UTF-8, even in their comments.
 - A borehole is traced at every whole centimetre, so its time grows with its depth. A contact between
@@ -49,7 +55,11 @@ SPEC.md is a brief, so these were decided without the geologist.
 - A hole whose collar is above the ground begins with an `empty` interval.
 - A core's intervals have to be in order and can't overlap. A core with no intervals, a repeated name
   and a file with no cores are refused.
+- Cores are vertical.
 - `--tolerance` is 0 unless it's given, and `check` says how many disagreements it left out.
+- `check` doesn't forgive one centimetre at a contact, without `--tolerance 0.01`. A contact at
+  14.142 m is predicted at 14.15, so a log of 14.14 disagrees. So does an exact log of overturned
+  beds, since each contact belongs to the older bed, which is then the one above it.
 - A section shows one point for each character, rounded to the centimetre, so a bed that's thinner
   than a row can be missed. Empty is blank, and a fault shows only by the beds that it offsets.
 - A section's ruler gives the straight distance on the map from its left end. It and the spacing in
