@@ -22,7 +22,7 @@ pub fn Place.point(self) -> Point { vec3(F64(@x), F64(@y), F64(@z)) }
 
 // A point within a micrometre of a plane is on it. Without this margin, the rounding in a tilt
 // would choose the side for a point that's exactly on a boundary.
-const boundary_width = 1e-6
+pub const boundary_width = 1e-6
 
 // Rounding can nudge a point that a tilt leaves where it is, so this allows the same margin.
 pub fn are_apart(a: Point, b: Point) -> Bool { (a - b).length() > boundary_width }
@@ -57,7 +57,7 @@ pub fn Plane.new(through: Place, slope: Slope) -> Plane {
   Plane { through: through.point(), upward: slope.downhill().cross(slope.leftward()) }
 }
 
-// This is the only rule for boundaries: a point on a plane belongs with what's below it.
+// This is the only rule for planes: a point on a plane belongs with what's below it.
 pub fn is_above(point: Point, plane: Plane) -> Bool {
   (point - plane.through).dot(plane.upward) > boundary_width
 }

@@ -1,9 +1,11 @@
 // A history is a list of events, oldest first. Before the first, everywhere is empty.
 import ./geometry { Fault, Plane, Point, Tilt, is_above }
+import ./pit { Pit }
 
 pub type Event =
   | deposit(rock: Text, top: Plane)  // fills every empty place that isn't above `top`
   | erosion(surface: Plane)          // empties every place above `surface`
+  | dig(name: Text, pit: Pit)        // empties every place in `pit`
   | tilt(Tilt)
   | fault(Fault)
 
@@ -12,7 +14,7 @@ pub fn Event.undo(self, point: Point) -> Point {
   match self {
     :tilt(tilt) => tilt.undo(point)
     :fault(fault) => fault.undo(point)
-    :deposit(_, _) | :erosion(_) => point
+    :deposit(_, _) | :erosion(_) | :dig(_, _) => point
   }
 }
 
@@ -23,7 +25,11 @@ pub fn Event.reaches(self, point: Point) -> Bool {
 
 // Returns true if the event takes away whatever is at this point.
 pub fn Event.removes(self, point: Point) -> Bool {
-  self is :erosion(surface) and is_above(point, surface)
+  match self {
+    :erosion(surface) => is_above(point, surface)
+    :dig(_, pit) => pit.holds(point)
+    :deposit(_, _) | :tilt(_) | :fault(_) => false
+  }
 }
 
 // What a history means: how its newest event changes the ground that the older ones left.
@@ -38,6 +44,7 @@ pub spec fn bed_after(events: [Event], point: Point) -> Int? {
       none => if is_above(point, top) { none } else { older.size }
     }
     :erosion(surface) => if is_above(point, surface) { none } else { bed_after(older, point) }
+    :dig(_, pit) => if pit.holds(point) { none } else { bed_after(older, point) }
     :tilt(tilt) => bed_after(older, tilt.undo(point))
     :fault(fault) => bed_after(older, fault.undo(point))
   }
@@ -107,4 +114,10 @@ pub proof fn deposits_only_fill(events: [Event], rock: Text, top: Plane, point: 
 pub proof fn erosion_only_removes(events: [Event], surface: Plane, point: Point) {
   spec after = bed_after(events + [:erosion(surface)], point)
   claim after is none or after == bed_after(events, point)
+}
+
+// A dig takes all the rock that's within its walls, and changes nothing else.
+pub proof fn digs_only_remove(events: [Event], name: Text, pit: Pit, point: Point) {
+  spec after = bed_after(events + [:dig(name, pit)], point)
+  claim if pit.holds(point) { after is none } else { after == bed_after(events, point) }
 }

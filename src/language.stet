@@ -1,6 +1,8 @@
 // Reads a history from its text. README.md describes the language.
 import ./geometry { Degrees, Fault, Metres, Place, Plane, Sense, Slope, Tilt, is_higher, level }
 import ./history { Event }
+import ./outline { Corner, Outline }
+import ./pit { Pit }
 import ./words { Line, Mistake, parse_number, read_lines }
 
 // `lines` has the line that each event was written on.
@@ -18,11 +20,20 @@ type Floor {
 
 pub fn read_history(text: Str) -> History {
   var lines = read_lines(text), events = List<Event>(), floor = Floor { peak: -F64.infinity() }
+  var dig_lines = Map<Text, Int>()
   for edit line in lines {
     event = read_event(edit line, edit floor)
     line.finish()
     if events.is_empty() and event is not :deposit(_, _) {
       fail line.mistake("a history is written oldest first, so it has to begin with a deposit")
+    }
+
+    if event is :dig(name, _) {
+      if dig_lines.get(name) is some(earlier) {
+        fail line.mistake("there's already a dig named {name}, on line {earlier}")
+      }
+
+      dig_lines[name] = line.number
     }
 
     events.push(event)
@@ -35,10 +46,10 @@ pub fn read_history(text: Str) -> History {
   History { events, lines }
 }
 
-type Verb = deposit | erode | tilt | fault
+type Verb = deposit | erode | tilt | fault | dig
 
 fn read_event(edit line: Line, edit floor: Floor) -> Event {
-  match line.read("deposit, erode, tilt or fault", word => Verb.from_name(word)) {
+  match line.read("deposit, erode, tilt, fault or dig", word => Verb.from_name(word)) {
     :deposit => read_deposit(edit line, edit floor)
     :erode => read_erosion(edit line, edit floor)
     :tilt => {
@@ -49,6 +60,10 @@ fn read_event(edit line: Line, edit floor: Floor) -> Event {
       fault = read_fault(edit line)
       floor = Floor { peak: floor.peak + fault.uplift() }
       :fault(fault)
+    }
+    :dig => {
+      floor = Floor { peak: floor.peak }
+      read_dig(edit line)
     }
   }
 }
@@ -114,6 +129,26 @@ fn read_fault(edit line: Line) -> Fault {
   Fault(line.place(), slope, sense, distance)
 }
 
+// dig NAME to Z wall ANGLE around X Y  X Y  X Y ...
+fn read_dig(edit line: Line) -> Event {
+  name = line.read("a dig's name", word => some(Text(word)))
+  line.keyword("to")
+  z = line.length("an elevation")
+  line.keyword("wall")
+  wall = line.read(
+    "an angle from 10 to 90, with at most two decimals",
+    word => parse_angle(word, least: 10, most: 90),
+  )
+  line.keyword("around")
+  var corners = List<Corner>()
+  while not line.is_finished() {
+    corners.push(Corner { x: line.length("an easting"), y: line.length("a northing") })
+  }
+
+  outline = Outline(corners) catch flaw { fail line.mistake(flaw.text()) }
+  :dig(name, Pit(z, wall, outline))
+}
+
 fn read_positive(edit line: Line, wanted: Str) -> Metres {
   metres = line.length(wanted)
   if metres <= 0 {
@@ -126,16 +161,16 @@ fn read_positive(edit line: Line, wanted: Str) -> Metres {
 fn read_slope(edit line: Line, max_dip: Int) -> Slope {
   dip = line.read(
     "an angle from 0 to {max_dip}, with at most two decimals",
-    word => parse_angle(word, max_dip),
+    word => parse_angle(word, least: 0, most: max_dip),
   )
   line.keyword("toward")
   toward = line.read("a bearing from 0 to 360, or one such as NE", word => parse_bearing(word))
   Slope { dip, toward }
 }
 
-fn parse_angle(word: Str, most: Int) -> Degrees? {
+fn parse_angle(word: Str, least: Int, most: Int) -> Degrees? {
   angle = try parse_number<Degrees>(word)
-  if 0 <= angle <= Degrees(most) { angle } else { none }
+  if Degrees(least) <= angle <= Degrees(most) { angle } else { none }
 }
 
 const compass_points: List<Text> = [
@@ -146,7 +181,8 @@ const compass_points: List<Text> = [
 const compass_step: Degrees = 22.5
 
 fn parse_bearing(word: Str) -> Degrees? {
-  steps = compass_points.find_where(name => name == word) else return parse_angle(word, 360)
+  steps = compass_points.find_where(name => name == word)
+    else return parse_angle(word, least: 0, most: 360)
   compass_step * steps
 }
 

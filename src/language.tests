@@ -156,13 +156,36 @@ test "a history that can't be what was meant is refused" {
 }
 
 test "only level ground can take a thickness" {
-  event = each("fault left 1 dip 90 toward N through 0 0 0", "erode dip 1 toward N through 0 0 0")
+  event = each(
+    "fault left 1 dip 90 toward N through 0 0 0",
+    "erode dip 1 toward N through 0 0 0",
+    "dig pit to 50 wall 90 around 0 0 9 0 0 9",
+  )
   expect refusal("{base}{event}\ndeposit b 2 thick").starts_with("3: there's no level ground")
+}
+
+const dug = "deposit a to 10\ndig pit to 4 wall 90 around 0 0  9 0  9 9  0 9\n"
+
+test "backfill may be lower than the ground around the pit" {
+  text = "{dug}deposit spoil to 6"
+  expect rock(text, 5, 5, 4) == "a" and rock(text, 9.01, 5, 6) == "a"
+  expect rock(text, 5, 5, 6) == "spoil" and rock(text, 5, 5, 6.01) == "empty"
+}
+
+test "a dig leaves the highest rock where it was" {
+  expect rock("{dug}erode to 10\ndeposit b 2 thick", 5, 5, 12) == "b"
+  expect refusal("{dug}erode to 10.01\ndeposit b 2 thick").starts_with("4: there's no level ground")
+}
+
+test "two digs can't share a name, but a dig and a rock can" {
+  around = "to 2 wall 90 around 0 0 9 0 0 9"
+  expect refusal("{dug}\ndig a {around}\ndig pit {around}")
+    == "5: there's already a dig named pit, on line 2"
 }
 
 test "a mistyped line is refused with its number" {
   (line, message) = each(
-    ("fold 3", `expected deposit, erode, tilt or fault, but found "fold"`),
+    ("fold 3", `expected deposit, erode, tilt, fault or dig, but found "fold"`),
     ("deposit empty to 20", `expected a rock's name, but found "empty"`),
     ("deposit b 2", `expected "thick", but found the end of the line`),
     ("deposit b 0 thick", "a thickness or a slip has to be more than 0"),
@@ -189,6 +212,19 @@ test "a mistyped line is refused with its number" {
     ("tilt 5 toward N through 0 0 0", `expected "about", but found "through"`),
     ("fault thrust 3", `expected normal, reverse, left or right, but found "thrust"`),
     ("fault normal -3", "a thickness or a slip has to be more than 0"),
+    (
+      "dig pit to 5 wall 9.99",
+      `expected an angle from 10 to 90, with at most two decimals, but found "9.99"`,
+    ),
+    (
+      "dig pit to 5 wall 90.01",
+      `expected an angle from 10 to 90, with at most two decimals, but found "90.01"`,
+    ),
+    ("dig pit to 5 wall 10 around 0 0 9 0", "an outline needs at least three corners"),
+    (
+      "dig pit to 5 wall 90 around 0 0 9 0 0 9 4",
+      "expected a northing in metres, with at most two decimals, but found the end of the line",
+    ),
   )
   expect refusal("{base}{line}") == "2: {message}"
 }
@@ -200,11 +236,12 @@ const every_statement = """
   fault normal 4 dip 60 toward 270 through 4 5 6
   erode dip 3 toward S through 7 8 9
   erode to 5
+  dig pit to 1 wall 45 around 0 0 9 0 0 9
   """
 
 test "a line with a word missing, or one too many, is refused" {
   lines = every_statement.lines()
-  index = each(0..6)
+  index = each(0..7)
   before = lines[..index].map(line => "{line}\n").join("")
   words = lines[index].words().list()
   for position in 0..words.size {
@@ -216,13 +253,13 @@ test "a line with a word missing, or one too many, is refused" {
   }
 }
 
-test "a word with a stray letter is refused, unless it's a rock's name" {
+test "a word with a stray letter is refused, unless it's a name" {
   lines = every_statement.lines()
-  index = each(0..6)
+  index = each(0..7)
   before = lines[..index].map(line => "{line}\n").join("")
   words = lines[index].words().map(word => Text(word))
   for position, word in words {
-    if words[0] == "deposit" and position == 1 { continue }
+    if words[0] is "deposit" | "dig" and position == 1 { continue }
     for mistyped in ["{word}q", "q{word}"] {
       var changed = copy words
       changed[position] = mistyped
@@ -233,7 +270,7 @@ test "a word with a stray letter is refused, unless it's a rock's name" {
 
 test "no letter can go anywhere in any number" {
   lines = every_statement.lines()
-  index = each(0..6)
+  index = each(0..7)
   before = lines[..index].map(line => "{line}\n").join("")
   for mistyped in with_a_letter_in_a_number(lines[index]) {
     expect refusal(before + mistyped).starts_with("{index + 1}: ")

@@ -215,6 +215,79 @@ test "a section needs a width and a height" with scenarios {
   })
 }
 
+const beds = "deposit mudstone to 36\ndeposit limestone 18 thick\ndeposit gravel 2.5 thick\n"
+
+test "a hole beyond a pit's corner passes through backfill, and then the wall" with scenarios {
+  expected = """
+     from     to  thickness  top z  rock
+     0.00  12.00      12.00  60.00  empty
+    12.00  15.01       3.01  48.00  spoil
+    15.01  24.00       8.99  44.99  limestone
+    24.00  30.00       6.00  36.00  mudstone
+    """
+  with_tool(() => {
+    write_file(
+      "pit",
+      "{beds}dig pit to 40 wall 45 around 0 0  20 0  20 20  0 20\ndeposit spoil to 48",
+    )
+    expect run_command("borehole pit 23 24 60 30") == CommandResult { stdout: "{expected}\n" }
+  })
+}
+
+test "cuts that share a wall leave no film between them" with scenarios {
+  history = """
+    deposit limestone to 4
+    dig a to 2 wall 90 around 2 0  5 0  5 9  2 9
+    dig b to 1 wall 90 around 5 0  8 0  8 9  5 9
+    """
+  expected = """
+    From (0.00, 4.00) to (10.00, 4.00)
+    Columns are 1 m apart, and rows 1 m
+
+    4.00 |##       ##
+    3.00 |##       ##
+    2.00 |#####    ##
+    1.00 |###########
+    0.00 |###########
+          +---------+
+          0         10
+
+      # limestone
+    """
+  with_tool(() => {
+    write_file("pit", history)
+    expect run_command("section pit --from 0 4 --to 10 4 --top 4 --bottom 0 --columns 11 --rows 5")
+      == CommandResult { stdout: "{expected}\n" }
+  })
+}
+
+test "trace names the dig that took the rock, after a fault has moved the hollow" with scenarios {
+  history = """
+    deposit limestone to 50
+    dig old to 40 wall 90 around 0 0 9 0 0 9
+    dig new to 30 wall 90 around 0 0 9 0 0 9
+    fault normal 8 dip 90 toward E through 1 0 0
+    """
+  expected = """
+    line  undone                                           x     y      z
+          (today)                                       2.00  2.00  35.00
+       4  fault normal 8 dip 90 toward E through 1 0 0  2.00  2.00  43.00
+       3  dig new to 30 wall 90 around 0 0 9 0 0 9
+    empty, from line 2: dig old to 40 wall 90 around 0 0 9 0 0 9
+    """
+  with_tool(() => {
+    write_file("pit", history)
+    expect run_command("trace pit 2 2 35") == CommandResult { stdout: "{expected}\n" }
+  })
+}
+
+test "an outline that touches itself is refused with its line's number" with scenarios {
+  with_tool(() => {
+    write_file("pit", "{beds}dig pit to 40 wall 70 around 0 0  20 0  20 20  10 0  0 20")
+    expect run_command("at pit 0 0 0") == refused("pit:4: the outline touches itself at 10.00 0.00")
+  })
+}
+
 const example_cores: [u8] = embed "../examples/quarry.cores"
 
 type NotAscii = u8 where it >= 0x80

@@ -1,5 +1,6 @@
 // Generated histories, and a model that runs them forward. The model shares no code with the
 // program: it follows one grain of rock from its birth to today, by textbook trigonometry.
+import math { pi }
 import ./geometry { Metres, Place }
 
 // The ranges are small so that events overlap, and points often fall exactly on boundaries.
@@ -13,12 +14,27 @@ pub data Surface { dip: Dip, toward: Bearing, through: Spot }
 pub type Rock = shale | chalk | marl
 pub type Slide = normal | reverse | left | right
 
+pub type Wall = Int where 10 <= it <= 90
+
+// A dig's floor is a star, which is often concave and can't cross itself. Each arm puts a corner
+// that many steps from the centre, toward one point of the compass.
+pub data Cut { centre: Spot, wall: Wall, arms: [Amount; 8], is_clockwise: Bool }
+
+const compass = [(0, 1), (1, 1), (1, 0), (1, -1), (0, -1), (-1, -1), (-1, 0), (-1, 1)]
+
+fn Cut.corner(self, index: Int) -> (Int, Int) {
+  (east, north) = compass[index % 8]
+  arm = @arms[index % 8]
+  (@centre.x + arm * if @is_clockwise { east } else { -east }, @centre.y + arm * north)
+}
+
 pub type Step =
   | deposit(Rock, Amount)
   | erode(Small)
   | bevel(Surface)
   | tilt(Surface, is_overturned: Bool)
   | fault(Slide, Amount, Surface)
+  | dig(Cut)
 
 pub fn Spot.place(self) -> Place { Place { x: Metres(@x), y: Metres(@y), z: Metres(@z) } }
 
@@ -69,6 +85,10 @@ pub fn history_text(steps: [Step]) -> Text {
         "tilt {hinge.words(tilt_angle(hinge, is_overturned), "about")}\n"
       :fault(slide, slip, plane) =>
         "fault {slide.name} {slip} dip {plane.words(plane.dip, "through")}\n"
+      :dig(cut) => {
+        corners = List.filled_by(8, arm => "{cut.corner(arm).0} {cut.corner(arm).1}").join(" ")
+        "dig cut{index} to {cut.centre.z} wall {cut.wall} around {corners}\n"
+      }
     }
   }
 
@@ -112,10 +132,36 @@ fn Surface.is_under(self, grain: Grain) -> Bool {
   offset.ahead * sin(@dip) + offset.up * cos(@dip) > 1e-6
 }
 
+// Returns how far a grain is from the floor, on the map. Seen from inside, the sides go a full
+// turn.
+fn Cut.distance_to(self, grain: Grain) -> F64 {
+  var nearest = F64.infinity(), turned = 0.0
+  for index in 0..8 {
+    (ax, ay) = (F64(@corner(index).0) - grain.x, F64(@corner(index).1) - grain.y)
+    (bx, by) = (F64(@corner(index + 1).0) - grain.x, F64(@corner(index + 1).1) - grain.y)
+    (cross, dot) = (ax * by - ay * bx, ax * bx + ay * by)
+    turned += cross.atan2(dot)
+    nearest = min(nearest, ax.hypot(ay))
+
+    // If neither angle at the side's ends is obtuse, the nearest way is the triangle's height.
+    if dot < ax * ax + ay * ay and dot < bx * bx + by * by {
+      nearest = min(nearest, cross.abs() / (bx - ax).hypot(by - ay))
+    }
+  }
+
+  if turned.abs() > pi { 0.0 } else { nearest }
+}
+
+fn Cut.empties(self, grain: Grain) -> Bool {
+  height = grain.z - F64(@centre.z)
+  height > 1e-6 and @distance_to(grain) * sin(@wall) - height * cos(@wall) <= 1e-6
+}
+
 fn is_eroded(grain: Grain, step: Step) -> Bool {
   match step {
     :erode(z) => grain.z > F64(z) + 1e-6
     :bevel(plane) => plane.is_under(grain)
+    :dig(cut) => cut.empties(grain)
     :deposit(_, _) | :tilt(_, _) | :fault(_, _, _) => false
   }
 }
@@ -123,7 +169,7 @@ fn is_eroded(grain: Grain, step: Step) -> Bool {
 // Returns where a step leaves a grain. With a `sign` of -1, the step is taken in reverse.
 fn carried(grain: Grain, step: Step, sign: Int = 1) -> Grain {
   match step {
-    :deposit(_, _) | :erode(_) | :bevel(_) => grain
+    :deposit(_, _) | :erode(_) | :bevel(_) | :dig(_) => grain
     :tilt(hinge, is_overturned) => {
       angle = sign * tilt_angle(hinge, is_overturned)
       was = hinge.offset_of(grain)

@@ -23,8 +23,8 @@ fn walk_back(events: [Event], today: Point) -> Walk {
     identical(point, position_before(events, count, today))
   }
 
-  // Rock is put down to the deposit that `at` names, and emptiness to an erosion that took rock
-  // away from there.
+  // Rock is put down to the deposit that `at` names, and emptiness to an erosion or a dig that
+  // took rock away from there.
   claim match (bed_after(events, today), result.cause) {
     (some(bed), cause) => cause == some(bed)
     (none, some(cause)) => {
@@ -48,7 +48,7 @@ fn walk_back(events: [Event], today: Point) -> Walk {
     invariant bed_after(events[..index], point) == bed
     invariant path.size == events.size - index + 1 and identical(path[path.size - 1], point)
 
-    // This doesn't take quadratic time, since bed_at stops at the next erosion over the point.
+    // This doesn't take quadratic time, since bed_at stops at the next event that removes it.
     took_rock = event.removes(point) and bed_at(events[..index], point) is not none
     if bed == some(index) or took_rock { return Walk { path, cause: index } }
     point = event.undo(point)
@@ -59,7 +59,7 @@ fn walk_back(events: [Event], today: Point) -> Walk {
 }
 
 // Lists each event that's undone, and where that leaves the point if it moves. It stops at the
-// deposit that made the rock, or at the erosion that last emptied the point.
+// deposit that made the rock, or at the erosion or the dig that last emptied the point.
 pub fn report(history: History, today: Place) -> Text {
   Walk { path, cause } = walk_back(history.events, today.point())
   var rows: List<List<Text>> = [["line", "undone", "x", "y", "z"], ["", "(today)"] + cells(path[0])]

@@ -78,6 +78,8 @@ pub fn Line.place(edit self) -> Place {
   Place { x: @length("an easting"), y: @length("a northing"), z: @length("an elevation") }
 }
 
+pub fn Line.is_finished(self) -> Bool { @position >= @words.size }
+
 pub fn Line.finish(self) {
-  if @position < @words.size { fail @expected("the end of the line") }
+  if not @is_finished() { fail @expected("the end of the line") }
 }

@@ -1,0 +1,26 @@
+// The hollow that a dig makes: a level floor, and walls that lean outward and rise without end.
+import extra/space { direction_from_degrees }
+import ./geometry { Degrees, Length, Point, boundary_width, is_higher }
+import ./outline { Outline }
+
+pub type Pit {
+  pub readonly floor: Length,
+  outline: Outline,
+  lean: F64,    // how far the wall moves out for each metre that it rises
+  margin: F64,  // how far across the map it is through a micrometre of the wall
+}
+
+// `wall` is the wall's angle from the horizontal.
+pub fn Pit.new(floor: Length, wall: Degrees, take outline: Outline) -> Pit {
+  unit = direction_from_degrees(F64(wall))
+  Pit { floor, outline, lean: unit.x / unit.y, margin: boundary_width / unit.y }
+}
+
+// Returns how far beyond the outline the pit reaches at an elevation.
+fn Pit.reach(self, z: F64) -> F64 { (z - F64(@floor)) * @lean + @margin }
+
+// A point on the floor isn't in the pit. One on a wall is, unlike at any other boundary, so that
+// cuts which share a wall leave no film between them.
+pub fn Pit.holds(self, point: Point) -> Bool {
+  is_higher(point.z, F64(@floor)) and @outline.distance(point.xy()) <= @reach(point.z)
+}
