@@ -11,16 +11,18 @@ import ./language { empty }
 pub data Verdict { findings: List<Finding>, disagreeing: Metres, agrees: Bool }
 
 pub fn check(events: [Event], cores: [Core], tolerance: Depth) -> Verdict {
+  require cores.all(core => (core.before else 0) <= events.size)
+
   claim result.findings.size == cores.size
   claim every index, core in cores {
-    is_fair_list(result.findings[index].listed, events, core, tolerance)
+    is_fair_list(result.findings[index].listed, core.ground(events), core, tolerance)
   }
 
   // With no tolerance, not even one centimetre is left out.
   claim if tolerance == 0 {
     every index, core in cores {
       result.findings[index].tolerated == 0 and every logged in core.log {
-        is_complete(result.findings[index].listed, events, core.collar, logged)
+        is_complete(result.findings[index].listed, core.ground(events), core.collar, logged)
       }
     }
   }
@@ -33,12 +35,12 @@ pub fn check(events: [Event], cores: [Core], tolerance: Depth) -> Verdict {
   claim result.agrees == every core in cores {
     every top: Metres {
       every bottom: Metres {
-        if bottom - top > tolerance { not differs(events, core, top, bottom) }
+        if bottom - top > tolerance { not differs(core.ground(events), core, top, bottom) }
       }
     }
   }
 
-  findings = cores.map(core => examine(events, core, tolerance))
+  findings = cores.map(core => examine(core.ground(events), core, tolerance))
   Verdict {
     findings,
     disagreeing: findings.sum(finding => finding.listed.sum(found => found.to - found.from)),

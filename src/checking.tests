@@ -42,18 +42,26 @@ fn stretch_at(wrong: Set<Int>, depth: Int) -> Int {
   below - above - 1
 }
 
+// Returns the index of the dig that a core is drilled before, or none if it's drilled today.
+fn chosen_dig(steps: [Step], choice: u8?) -> Int? {
+  digs = List.filled_by(steps.size, index => index).filter(index => steps[index] is :dig(_))
+  if digs.is_empty() { none } else { digs[Int(try choice) % digs.size] }
+}
+
 test "the report matches a model that looks at each centimetre of each core" (
   steps: List<Step>,
-  holes: [(Site, Pieces); 3],
+  holes: [(Site, Pieces, u8?); 3],
   given: Tolerance?,
 ) {
   tolerance = given else 0
   var file = "", rows = List<Text>(), logged = 0, disagreeing = 0, tolerated = 0
-  for number, (site, pieces) in holes {
+  for number, (site, pieces, choice) in holes {
     collar = site.place()
-    samples = samples_of(steps, collar, pieces)
+    dig = chosen_dig(steps, choice)
+    samples = samples_of(steps[..(dig else steps.size)], collar, pieces)
     logged += samples.size
-    file += "core BH{number} at {collar.x} {collar.y} {collar.z}\n"
+    file += "core BH{number} at {collar.x} {collar.y} {collar.z}"
+    file += if dig is some(index) { " before cut{index}\n" } else { "\n" }
     for run in samples.chunks_by(sample => sample.piece) {
       file += "{extent(run)} {run[0].drilled}\n"
     }
@@ -92,7 +100,7 @@ test "the report matches a model that looks at each centimetre of each core" (
   }
 
   events = read_history(history).events
-  cores = read_cores(file)
+  cores = read_cores(file, events)
   verdict = check(events, cores, Metres.units(tolerance))
   text = report(verdict, events, cores, Metres.units(tolerance))
   expect text.lines().map(line => line.words().list().join(" ")) == expected

@@ -4,7 +4,7 @@ import ./language { read_history }
 const beds = "deposit a to 0\ndeposit b 10 thick\ndeposit c 10 thick\n"
 
 fn found_in(log: Str, tolerance: Depth = 0) -> List<Text> {
-  core = read_cores("core A at 0 0 21\n{log}")[0]
+  core = read_cores("core A at 0 0 21\n{log}", [])[0]
   beyond_tolerance(disagreements(read_history(beds).events, core), tolerance).map(found => {
     "{found.from} {found.to} {found.drilled else empty}/{found.predicted else empty}"
   })

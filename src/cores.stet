@@ -1,20 +1,30 @@
 // Reads the logs of the cores that were drilled. README.md describes the format.
 import ./borehole { Depth }
 import ./geometry { Place }
+import ./history { Event, find_dig }
 import ./language { empty }
 import ./words { Line, Mistake, read_lines }
 
 // `rock` is none where the drill met nothing, as in a cavity.
 pub data Logged { from: Depth, to: Depth, rock: Text? } where from < to
 
-// The log has a gap wherever core was lost.
-pub type Core { pub name: Text, pub collar: Place, pub readonly log: List<Logged> }
+pub type Core {
+  pub name: Text,
+  pub collar: Place,
+  pub before: Size?,               // the index of the dig that it was drilled before
+  pub readonly log: List<Logged>,  // has a gap wherever core was lost
+}
   // The log is in order of depth, with no overlaps.
   claim every later in 0..@log.size {
     every earlier in 0..later { @log[earlier].to <= @log[later].from }
   }
 
-pub fn Core.new(take name: Text, collar: Place) -> Core { Core { name, collar, log: [] } }
+pub fn Core.new(take name: Text, collar: Place, before: Size? = none) -> Core {
+  Core { name, collar, before, log: [] }
+}
+
+// Returns the events that made the ground which the core is checked against.
+pub fn Core.ground(self, events: [Event]) -> [Event] { events[..(@before else events.size)] }
 
 // Returns the depth that the log goes down to.
 pub fn Core.reached(self) -> Depth { @log.last()?.to else 0 }
@@ -27,11 +37,11 @@ pub fn Core.add(edit self, take logged: Logged) {
   @log.push(logged)
 }
 
-pub fn read_cores(text: Str) -> List<Core> {
+pub fn read_cores(text: Str, events: [Event]) -> List<Core> {
   var lines = read_lines(text), cores = List<Core>(), headings = Map<Text, Int>()
   for edit line in lines {
     if line.accept("core") {
-      core = read_heading(edit line)
+      core = read_heading(edit line, events)
       if headings.get(core.name) is some(earlier) {
         fail line.mistake("there's already a core named {core.name}, on line {earlier}")
       }
@@ -60,10 +70,15 @@ pub fn read_cores(text: Str) -> List<Core> {
 }
 
 // core NAME at X Y Z
-fn read_heading(edit line: Line) -> Core {
+// core NAME at X Y Z before DIG
+fn read_heading(edit line: Line, events: [Event]) -> Core {
   name = line.read("a core's name", word => some(Text(word)))
   line.keyword("at")
-  Core(name, line.place())
+  collar = line.place()
+  if not line.accept("before") { return Core(name, collar) }
+  dig = line.read("a dig's name", word => some(Text(word)))
+  before = find_dig(events, dig) else fail line.mistake("the history has no dig named {dig}")
+  Core(name, collar, before)
 }
 
 // FROM TO ROCK

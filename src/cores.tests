@@ -1,21 +1,31 @@
+import ./language { read_history }
 import ./typos { with_a_letter_in_a_number }
 
+fn read(text: Str) -> List<Core> {
+  read_cores(
+    text,
+    read_history("deposit marl to 9\ndig pit to 5 wall 90 around 0 0 9 0 0 9").events,
+  )
+}
+
 fn refusal(text: Str) -> Text {
-  _ = read_cores(text) catch e { return "{e.line_number}: {e.message}" }
+  _ = read(text) catch e { return "{e.line_number}: {e.message}" }
   "accepted"
 }
 
 test "a log may have gaps and cavities" {
   text = "core A at 1 2 3\n  0.5 2 chalk\n  3 4 empty # a cave\ncore B at 0 0 0\n0 1 marl"
-  expect read_cores(text) == [
+  expect read(text) == [
     Core {
       name: "A",
       collar: Place { x: 1, y: 2, z: 3 },
+      before: none,
       log: [Logged { from: 0.5, to: 2, rock: "chalk" }, Logged { from: 3, to: 4, rock: none }],
     },
     Core {
       name: "B",
       collar: Place { x: 0, y: 0, z: 0 },
+      before: none,
       log: [Logged { from: 0, to: 1, rock: "marl" }],
     },
   ]
@@ -32,6 +42,11 @@ test "a mistyped line is refused with its number" {
     ("core A at 1 1 1", "there's already a core named A, on line 1"),
     ("core B at 1 1 1", "core B has no intervals"),
     ("core B 1 1 1", `expected "at", but found "1"`),
+    ("core B at 1 1 1 before Pit", "the history has no dig named Pit"),
+    ("core B at 1 1 1 before marl", "the history has no dig named marl"),
+    ("core B at 1 1 1 before", "expected a dig's name, but found the end of the line"),
+    ("core B at 1 1 1 before pit 2", `expected the end of the line, but found "2"`),
+    ("core B at 1 1 1 pit", `expected the end of the line, but found "pit"`),
   )
   expect refusal("core A at 0 0 0\n2 5 chalk\n{line}") == "3: {message}"
 }
@@ -72,7 +87,7 @@ test "a core with no intervals is refused wherever it is" {
 }
 
 test "only the exact word empty means a cavity" {
-  expect read_cores("core A at 0 0 0\n0 1 Empty")[0].log[0].rock == some("Empty")
+  expect read("core A at 0 0 0\n0 1 Empty")[0].log[0].rock == some("Empty")
 }
 
 test "a file has to begin with a core" {

@@ -92,6 +92,11 @@ pub fn rock_names(events: [Event]) -> Set<Text> {
   names
 }
 
+// Returns the index of the dig that has this name.
+pub fn find_dig(events: [Event], name: Str) -> Int? {
+  events.find_where(event => event is :dig(its_name, _) and its_name == name)
+}
+
 // An event never moves or cuts rock that formed after it. Wherever the older events left no rock
 // of their own, the ground is just what the newer ones would have made with no past at all.
 pub proof fn older_events_leave_newer_rock_alone(events: [Event], split: Int, point: Point) {

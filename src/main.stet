@@ -74,7 +74,7 @@ fn run(command: Command) -> u8 {
     }
     :check(file, cores_file, options) => {
       events = load_history(file).events
-      cores = load(cores_file, text => read_cores(text))
+      cores = load(cores_file, text => read_cores(text, events))
       verdict = checking.check(events, cores, options.tolerance)
       print(checking.report(verdict, events, cores, options.tolerance))
       if not verdict.agrees { return 1 }

@@ -380,6 +380,53 @@ test "check says how many disagreements the tolerance left out" with scenarios {
   })
 }
 
+const two_benches = """
+  dig first to 54 wall 70 around 0 0  20 0  20 20  0 20
+  dig second to 44 wall 70 around 5 5  15 5  15 15  5 15
+  """
+
+// Returns the same log for each of these endings of a core's heading.
+fn cores_drilled(endings: [Str]) -> Text {
+  var text = ""
+  for index, ending in endings {
+    text += "core BH{index + 1} at 10 10 56.5 {ending}\n  0 2.5 gravel\n  2.5 20 limestone\n"
+  }
+
+  text
+}
+
+test "an older core is checked against the ground before the dig that it names" with scenarios {
+  expected = """
+    core  from     to  drilled    predicted
+    BH2   0.00   2.50  gravel     empty
+    BH3   0.00   2.50  gravel     empty
+    BH3   2.50  12.50  limestone  empty
+
+    3 disagreements, over 15.00 m of the 60.00 m logged in 3 cores.
+    """
+  with_tool(() => {
+    write_file("pit", beds + two_benches)
+    write_file("cores", cores_drilled(["before first", "before second", ""]))
+    expect run_command("check pit cores") == CommandResult { exit_code: 1, stdout: "{expected}\n" }
+
+    write_file("cores", cores_drilled(["before first", "before third"]))
+    expect run_command("check pit cores") == refused("cores:4: the history has no dig named third")
+  })
+}
+
+test "an older core isn't moved by a later fault, and doesn't see later backfill" with scenarios {
+  later = "fault normal 8 dip 90 toward E through 1 0 0\ndeposit spoil to 60"
+  with_tool(() => {
+    write_file("pit", "{beds}{two_benches}\n{later}")
+    write_file("cores", "core A at 10 10 56.5 before second\n0 2.5 spoil\n2.5 20.5 limestone")
+    expect unpadded_lines(run_command("check pit cores").stdout)[1..] == [
+      "A 0.00 2.50 spoil empty",
+      "",
+      "1 disagreement, over 2.50 m of the 20.50 m logged in 1 core.",
+    ]
+  })
+}
+
 test "a reader that goes away ends the tool with 141" with scenarios {
   with_tool(() => {
     process = start_command("section history --from 0 0 --to 300 0 --top 80 --bottom 0")
