@@ -10,6 +10,7 @@ import ./history { rock_at }
 import ./language { History, empty, read_history }
 import ./section { Section }
 import ./tracing
+import ./volumes { Survey }
 import ./words { Mistake, decode }
 
 // Finds the rock at any point by undoing a history of geological events, newest first.
@@ -22,6 +23,7 @@ type Command =
   | section(history: cli.File, Section)  // draw a vertical cross section
   // list disagreements with drilled cores
   | check(history: cli.File, cores: cli.File, CheckOptions)
+  | volumes(history: cli.File, Survey)  // measure how much of each rock the digs take
 
 type HoleDepth = Length where it > 0, "has to be more than 0"
 
@@ -78,6 +80,12 @@ fn run(command: Command) -> u8 {
       verdict = checking.check(events, cores, options.tolerance)
       print(checking.report(verdict, events, cores, options.tolerance))
       if not verdict.agrees { return 1 }
+    }
+    :volumes(file, survey) => {
+      events = load_history(file).events
+      print(volumes.report(events, survey) catch refusal {
+        fail Trouble { message: refusal.text() }
+      })
     }
   }
 

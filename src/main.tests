@@ -74,6 +74,8 @@ test "a length that's out of range on the command line is refused with the limit
     ("borehole history 0 0 0 100000000.01", "DEPTH"),
     ("section history --from 0 0 --to 1 0 --top 100000000.01 --bottom 0", "--top"),
     ("section history --from 0 100000000.01 --to 1 0 --top 1 --bottom 0", "--from"),
+    ("volumes history --top 100000000.01", "--top"),
+    ("volumes history --top 1 --cell 100000001", "--cell"),
   )
   with_tool(() => {
     expect run_command(arguments) == refused("{name}: has to be within 100,000 km (see --help)")
@@ -424,6 +426,62 @@ test "an older core isn't moved by a later fault, and doesn't see later backfill
       "",
       "1 disagreement, over 2.50 m of the 20.50 m logged in 1 core.",
     ]
+  })
+}
+
+const overlapping_digs = """
+  dig west to 50 wall 90 around 0 0  10 0  10 10  0 10
+  dig east to 45 wall 90 around 5 0  5 10  15 10  15 0
+  dig again to 52 wall 90 around 1 1  4 1  1 4
+  """
+
+test "volumes lists each dig and then all of them, and counts no rock twice" with scenarios {
+  expected = """
+    dig    rock       cubic metres
+    west   gravel           250.00
+    west   limestone        400.00
+    west   (total)          650.00
+    east   gravel           125.00
+    east   limestone        700.00
+    east   (total)          825.00
+    again  (total)            0.00
+    (all)  gravel           375.00
+    (all)  limestone       1100.00
+    (all)  (total)         1475.00
+    """
+  with_tool(() => {
+    write_file("pit", beds + overlapping_digs)
+    expect run_command("volumes pit --top 60") == CommandResult { stdout: "{expected}\n" }
+  })
+}
+
+test "volumes warns of rock above the top, and still exits with 0" with scenarios {
+  expected = """
+    dig    rock       cubic metres
+    bench  gravel           192.00
+    bench  limestone        368.04
+    bench  (total)          560.04
+
+    bench also takes rock above the top.
+    """
+  with_tool(() => {
+    write_file("pit", "{beds}dig bench to 51 wall 60 around -4 -4  8 -4  8 0  0 0  0 8  -4 8")
+    expect run_command("volumes pit --top 55 --cell 2") == CommandResult { stdout: "{expected}\n" }
+  })
+}
+
+test "volumes needs a dig, a top above every floor and a whole cell" with scenarios {
+  bad_cell = "--cell: has to be a whole number of metres, at least 1 (see --help)"
+  (arguments, message) = each(
+    ("history --top 80", "the history has no dig to measure"),
+    ("pit --top 52", "--top has to be above every floor, and again's is at 52.00"),
+    ("pit --top 60 --cell 0", bad_cell),
+    ("pit --top 60 --cell -1", bad_cell),
+    ("pit --top 60 --cell 1.5", bad_cell),
+  )
+  with_tool(() => {
+    write_file("pit", beds + overlapping_digs)
+    expect run_command("volumes {arguments}") == refused(message)
   })
 }
 

@@ -28,11 +28,23 @@ fn Corner.text(self) -> Text { "{@x} {@y}" }
 // A position on the map that events may have moved off the grid of centimetres.
 pub type MapPoint = Vec2<F64>
 
-pub type Outline { corners: List<MapPoint> }
+// `south_west` and `north_east` are the corners of the smallest box that holds the outline.
+pub type Outline {
+  corners: List<MapPoint>,
+  pub readonly south_west: MapPoint,
+  pub readonly north_east: MapPoint,
+}
 
 pub fn Outline.new(corners: [Corner]) -> Outline {
   if find_flaw(corners) is some(flaw) { fail flaw }
-  Outline { corners: corners.map(corner => vec2(F64(corner.x), F64(corner.y))) }
+  points = corners.map(corner => vec2(F64(corner.x), F64(corner.y)))
+  var south_west = points[0], north_east = points[0]
+  for point in points {
+    south_west = south_west.min(point)
+    north_east = north_east.max(point)
+  }
+
+  Outline { corners: points, south_west, north_east }
 }
 
 // This works in whole centimetres, so no rounding decides whether an outline is refused.

@@ -1,7 +1,8 @@
 // The hollow that a dig makes: a level floor, and walls that lean outward and rise without end.
+import vectors { vec2 }
 import extra/space { direction_from_degrees }
 import ./geometry { Degrees, Length, Point, boundary_width, is_higher }
-import ./outline { Outline }
+import ./outline { MapPoint, Outline }
 
 pub type Pit {
   pub readonly floor: Length,
@@ -18,6 +19,12 @@ pub fn Pit.new(floor: Length, wall: Degrees, take outline: Outline) -> Pit {
 
 // Returns how far beyond the outline the pit reaches at an elevation.
 fn Pit.reach(self, z: F64) -> F64 { (z - F64(@floor)) * @lean + @margin }
+
+// Returns the south-west and north-east corners of a box that holds all of the pit below `z`.
+pub fn Pit.extent(self, z: F64) -> (MapPoint, MapPoint) {
+  border = vec2(@reach(z), @reach(z))
+  (@outline.south_west - border, @outline.north_east + border)
+}
 
 // A point on the floor isn't in the pit. One on a wall is, unlike at any other boundary, so that
 // cuts which share a wall leave no film between them.
