@@ -1,4 +1,6 @@
+import ./borehole { rock_at_depth }
 import ./language { read_history }
+import ./model { Amount, Cut, Small, Spot, Step, history_text }
 
 // Returns the lines below the heading, without their padding.
 fn measured(history: Str, top: Length, cell: Cell = 1) -> List<Text> {
@@ -68,4 +70,78 @@ test "the largest cell gives an exact volume" {
   around = "{low} {low}  {high} {low}  {high} {high}  {low} {high}"
   history = "deposit a to 10.01\ndig map to 0 wall 90 around {around}"
   expect measured(history, top: 11, cell: 100_000_000)[1] == "map (total) 400400000000000000.00"
+}
+
+type Steps = List<Step> where it.size <= 6
+type Centimetres = Int where 1 <= it <= 30
+
+// Moves a dig near the origin, with its floor at `level` or a metre below it. Then digs overlap,
+// and none reaches 15 m from the origin at a top that's just above them.
+fn gathered(step: Step, level: Small) -> Step {
+  :dig(cut) = step else return step
+  Spot { x, y, z } = cut.centre
+  :dig(Cut { ..cut, centre: Spot { x: x % 2, y: y % 2, z: max(level - z.abs() % 2, -12) } })
+}
+
+// Returns the rock that holes show just before an event and not just after it, once for each
+// centimetre. It drills every centre within 15 m of the origin, and knows nothing of the dig.
+fn lost_rock(events: [Event], index: Int, top: Metres, depth: Int, cell: Amount) -> List<Text> {
+  centres = List
+    .filled_by(30, column => Metres.units((2 * column - 29) * cell * 50))
+    .filter(centre => centre.abs() < 15)
+  var lost = List<Text>()
+  for x in centres {
+    for y in centres {
+      for down in 0..depth {
+        (collar, metres) = (Place { x, y, z: top }, Metres.units(down))
+        rock = rock_at_depth(events[..index], collar, metres) else continue
+        if rock_at_depth(events[..=index], collar, metres) != some(rock) { lost.push(rock) }
+      }
+    }
+  }
+
+  lost
+}
+
+fn expected_rows(name: Str, lost: [Text], key: [Text], cell: Amount) -> List<Text> {
+  rows = key.filter(rock => lost.has(rock)).map(rock => {
+    "{name} {rock} {Metres.units(lost.count(each => each == rock) * cell * cell)}"
+  })
+
+  rows + ["{name} (total) {Metres.units(lost.size * cell * cell)}"]
+}
+
+test "the volumes are what holes show just before each dig and not just after it" (
+  earlier: Steps,
+  last: Cut,
+  level: Small,
+  rise: Centimetres,
+  cell: Amount,
+) {
+  set_time_limit(120s)
+  history = history_text((earlier + [:dig(last)]).map(step => gathered(step, level)))
+  events = read_history(history).events
+  top = Metres(level) + Metres.units(rise)
+
+  var key = List<Text>()
+  for event in events {
+    if event is :deposit(rock, _) and not key.has(rock) { key.insert(0, rock) }
+  }
+
+  var rows = List<Text>(), all = List<Text>(), warnings = List<Text>()
+  for index, event in events {
+    :dig(name, _) = event else continue
+
+    // The holes end below the lowest floor.
+    lost = lost_rock(events, index, top, rise + 102, cell)
+    rows += expected_rows(name, lost, key, cell)
+    all += lost
+    if not lost_rock(events, index, top + 0.01, 1, cell).is_empty() {
+      warnings.push("{name} also takes rock above the top.")
+    }
+  }
+
+  if earlier.any(step => step is :dig(_)) { rows += expected_rows("(all)", all, key, cell) }
+  if not warnings.is_empty() { rows += [Text("")] + warnings }
+  expect measured(history, top, Metres(cell)) == rows
 }
