@@ -96,6 +96,25 @@ fn Side.straddles(self, other: Side) -> Bool { other.hand(@from) * other.hand(@t
 
 // Returns how far a point is from the nearest part of the floor, which is 0 inside the outline.
 pub fn Outline.distance(self, point: MapPoint) -> F64 {
+  // Without this, rounding could put the floor nearer than its box, and `is_within` would differ.
+  (to_box, to_floor) = (@gap_to_box(point), @gap_to_floor(point))
+  if to_box > to_floor { to_box } else { to_floor }
+}
+
+// Most digs are far from any one point, and the box shows that without a look at each side.
+pub fn Outline.is_within(self, limit: F64, point: MapPoint) -> Bool {
+  claim result == (@distance(point) <= limit)
+
+  if @gap_to_box(point) > limit { false } else { @distance(point) <= limit }
+}
+
+// Returns how far a point is outside the box along either axis, which is negative inside it.
+fn Outline.gap_to_box(self, point: MapPoint) -> F64 {
+  gaps = (@south_west - point).max(point - @north_east)
+  max(gaps.x, gaps.y)
+}
+
+fn Outline.gap_to_floor(self, point: MapPoint) -> F64 {
   if @encloses(point) { return 0.0 }
   var least = F64.infinity(), from = @corners.last() else panic("an outline has corners")
   for to in @corners {

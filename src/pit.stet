@@ -6,7 +6,7 @@ import ./outline { MapPoint, Outline }
 
 pub type Pit {
   pub readonly floor: Length,
-  outline: Outline,
+  pub readonly outline: Outline,
   lean: F64,    // how far the wall moves out for each metre that it rises
   margin: F64,  // how far across the map it is through a micrometre of the wall
 }
@@ -29,5 +29,12 @@ pub fn Pit.extent(self, z: F64) -> (MapPoint, MapPoint) {
 // A point on the floor isn't in the pit. One on a wall is, unlike at any other boundary, so that
 // cuts which share a wall leave no film between them.
 pub fn Pit.holds(self, point: Point) -> Bool {
-  is_higher(point.z, F64(@floor)) and @outline.distance(point.xy()) <= @reach(point.z)
+  claim result == @holds_at(@outline.distance(point.xy()), point.z)
+
+  is_higher(point.z, F64(@floor)) and @outline.is_within(@reach(point.z), point.xy())
+}
+
+// The same, for a caller that goes down a hole and so needs its distance from the floor only once.
+pub fn Pit.holds_at(self, distance: F64, z: F64) -> Bool {
+  is_higher(z, F64(@floor)) and distance <= @reach(z)
 }

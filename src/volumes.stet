@@ -1,5 +1,6 @@
 // Measures how much of each rock the digs take, by a hole down the centre of each square of a grid.
 import cli
+import parallel
 import unicode
 import ./geometry { Length, Metres, Place }
 import ./history { Event, rock_at, rock_names }
@@ -42,22 +43,28 @@ fn Haul.drill(edit self, before: [Event], pit: Pit, collar: Place) {
   if not pit.holds(above) { return }
   if rock_at(before, above) is not none { @has_more_above = true }
 
+  distance = pit.outline.distance(above.xy())
   for depth in 0..(collar.z - pit.floor).units {
     point = Place { ..collar, z: collar.z - Metres.units(depth) }.point()
-    if pit.holds(point) and rock_at(before, point) is some(rock) { @centimetres.increment(rock) }
+    if pit.holds_at(distance, point.z) and rock_at(before, point) is some(rock) {
+      @centimetres.increment(rock)
+    }
   }
 }
 
 fn measure(before: [Event], pit: Pit, survey: Survey) -> Haul {
   (south_west, north_east) = pit.extent(F64(survey.top + 0.01))
-  var haul = Haul {}
-  for row in survey.square(south_west.y)..=survey.square(north_east.y) {
-    for column in survey.square(south_west.x)..=survey.square(north_east.x) {
-      haul.drill(before, pit, survey.collar(column, row))
-    }
-  }
+  (west, east) = (survey.square(south_west.x), survey.square(north_east.x))
+  (south, north) = (survey.square(south_west.y), survey.square(north_east.y))
+  rows = parallel.filled_by(north - south + 1, row => {
+    var haul = Haul {}
+    for column in west..=east { haul.drill(before, pit, survey.collar(column, south + row)) }
+    haul
+  })
 
-  haul
+  var whole = Haul {}
+  for row in rows { whole.add(row) }
+  whole
 }
 
 pub type Refusal = no_dig | top_too_low(dig: Text, floor: Metres)

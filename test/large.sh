@@ -48,3 +48,26 @@ awk 'BEGIN {
 }' > cores
 "$PROGRAM" check history cores > out
 expect_last_line "No disagreements in the 20000.00 m logged in 1,000 cores."
+
+# Thirty cuts, 30 m deep. Each adds 10 m by 100 m to the pit, and overlaps the one before by 10 m.
+awk 'BEGIN {
+  print "deposit limestone to 28"
+  print "deposit gravel 2 thick"
+  for (cut = 1; cut <= 30; cut++) {
+    west = 99999000 + 10 * cut
+    print "dig cut" cut, "to 0 wall 90 around", west, -99999000, west + 20, -99999000,
+      west + 20, -99998900, west, -99998900
+  }
+}' > cuts
+"$PROGRAM" volumes cuts --top 31 > out
+expect_last_line "(all)  (total)       930000.00"
+
+# A surveyed outline of 5,000 corners. The south side is a saw, whose teeth hold no square's centre.
+awk 'BEGIN {
+  print "deposit limestone to 1"
+  printf "dig saw to 0 wall 90 around 49.97 20  0 20"
+  for (corner = 0; corner < 4998; corner++) printf "  %.2f %.2f", corner / 100, corner % 2 / 4
+  print ""
+}' > saw
+"$PROGRAM" volumes saw --top 1 > out
+expect_last_line "saw  (total)         1000.00"
