@@ -33,7 +33,7 @@ pub type Outline {
   corners: List<MapPoint>,
   pub readonly south_west: MapPoint,
   pub readonly north_east: MapPoint,
-}
+} where corners.size >= 3
 
 pub fn Outline.new(corners: [Corner]) -> Outline {
   if find_flaw(corners) is some(flaw) { fail flaw }
@@ -116,7 +116,7 @@ fn Outline.gap_to_box(self, point: MapPoint) -> F64 {
 
 fn Outline.gap_to_floor(self, point: MapPoint) -> F64 {
   if @encloses(point) { return 0.0 }
-  var least = F64.infinity(), from = @corners.last() else panic("an outline has corners")
+  var least = F64.infinity(), from = @corners[@corners.size - 1]
   for to in @corners {
     (side, offset) = (to - from, point - from)
     fraction = (offset.dot(side) / side.length_squared()).clamp(0.0, 1.0)
@@ -130,7 +130,7 @@ fn Outline.gap_to_floor(self, point: MapPoint) -> F64 {
 // Counts the sides that lie due east of the point. Rounding can only mislead it about a point
 // that's on the outline, whose distance is 0 either way.
 fn Outline.encloses(self, point: MapPoint) -> Bool {
-  var is_inside = false, from = @corners.last() else panic("an outline has corners")
+  var is_inside = false, from = @corners[@corners.size - 1]
   for to in @corners {
     ends_north = to.y > point.y
     if ends_north != (from.y > point.y) and ends_north == ((to - from).cross(point - from) > 0.0) {

@@ -16,55 +16,131 @@ pub data Survey {
 
 pub Survey is cli.Cli { top as "--top Z", cell as "--cell METRES" }
 
-// Returns the collar of a square's hole. Square 0 0 has its south-west corner at the origin.
-fn Survey.collar(self, column: Int, row: Int) -> Place {
-  half = Metres.units(@cell.units / 2)
-  Place { x: @cell * column + half, y: @cell * row + half, z: @top }
+// Returns the centres of the squares along one axis, from the one that has `low` to the one that
+// has `high`.
+fn centres(cell: Cell, low: F64, high: F64) -> List<Metres> {
+  // They're a cell apart, and the squares have a corner at 0.
+  claim every centre in result { 2 * centre.units.floor_mod(cell.units) == cell.units }
+  claim every i in 1..result.size { result[i] == result[i - 1] + cell }
+
+  [first, last] = [low, high].map(end => {
+    (end / F64(cell)).floor().to_int() else panic("no pit reaches that far")
+  }) else never
+
+  List.filled_by(last - first + 1, index => cell * (first + index) + Metres.units(cell.units / 2))
 }
 
-// Returns the column that has this easting, or the row that has this northing.
-fn Survey.square(self, coordinate: F64) -> Int {
-  (coordinate / F64(@cell)).floor().to_int() else panic("no pit reaches that far")
+// There's a hole at each of these eastings, on each of these northings.
+data Grid { eastings: List<Metres>, northings: List<Metres> }
+
+fn Survey.grid_over(self, pit: Pit) -> Grid {
+  (south_west, north_east) = pit.extent(F64(@top + 0.01))
+  Grid {
+    eastings: centres(@cell, south_west.x, north_east.x),
+    northings: centres(@cell, south_west.y, north_east.y),
+  }
 }
 
 // What some holes found that was dug: how many centimetres of each rock, and whether there's more
 // just above their collars.
 data Haul { centimetres: Map<Text, Int> = Map(), has_more_above: Bool = false }
 
+spec fn Haul.of(self, rock: Text) -> Int { @centimetres.get(rock) else 0 }
+
 fn Haul.add(edit self, other: Haul) {
+  claim every rock: Text { @of(rock) == (old self).of(rock) + other.of(rock) }
+  claim @has_more_above == (old @has_more_above or other.has_more_above)
+
   for rock, count in other.centimetres { @centimetres.get_or_insert(rock, 0) += count }
   if other.has_more_above { @has_more_above = true }
 }
 
-// Adds one hole, through the ground that the events `before` the dig left.
-fn Haul.drill(edit self, before: [Event], pit: Pit, collar: Place) {
-  // A pit only narrows on the way down, so a hole that starts outside it never meets it.
-  above = Place { ..collar, z: collar.z + 0.01 }.point()
-  if not pit.holds(above) { return }
-  if rock_at(before, above) is not none { @has_more_above = true }
-
-  distance = pit.outline.distance(above.xy())
-  for depth in 0..(collar.z - pit.floor).units {
-    point = Place { ..collar, z: collar.z - Metres.units(depth) }.point()
-    if pit.holds_at(distance, point.z) and rock_at(before, point) is some(rock) {
-      @centimetres.increment(rock)
-    }
-  }
-}
-
-fn measure(before: [Event], pit: Pit, survey: Survey) -> Haul {
-  (south_west, north_east) = pit.extent(F64(survey.top + 0.01))
-  (west, east) = (survey.square(south_west.x), survey.square(north_east.x))
-  (south, north) = (survey.square(south_west.y), survey.square(north_east.y))
-  rows = parallel.filled_by(north - south + 1, row => {
-    var haul = Haul {}
-    for column in west..=east { haul.drill(before, pit, survey.collar(column, south + row)) }
-    haul
-  })
+fn combined(hauls: [Haul]) -> Haul {
+  claim every rock: Text { result.of(rock) == hauls.sum(haul => haul.of(rock)) }
+  claim result.has_more_above == hauls.any(haul => haul.has_more_above)
 
   var whole = Haul {}
-  for row in rows { whole.add(row) }
+  for haul in hauls { whole.add(haul) }
   whole
+}
+
+// Returns the rock that's at a place just before an event, if it isn't there just after it.
+spec fn lost_at(events: [Event], index: Int, place: Place) -> Str? {
+  require 0 <= index < events.size
+
+  before = rock_at(events[..index], place.point())
+  if rock_at(events[..=index], place.point()) == before { none } else { before }
+}
+
+// Returns how many whole centimetres of a hole lose this rock to a dig, between the top and its
+// floor. A hole that's outside the dig's walls just above the top isn't read.
+spec fn lost_in_hole(
+  events: [Event],
+  dig: Int,
+  x: Metres,
+  y: Metres,
+  top: Length,
+  rock: Text,
+) -> Int {
+  require 0 <= dig < events.size
+
+  :dig(_, pit) = events[dig] else return 0
+  if not pit.holds(Place { x, y, z: top + 0.01 }.point()) { return 0 }
+  range_list(0, top.units - pit.floor.units).count(depth => {
+    lost_at(events, dig, Place { x, y, z: top - Metres.units(depth) }) == some(rock)
+  })
+}
+
+// Reads one hole through the ground as it lay just before the event at `dig`.
+fn drill(events: [Event], dig: Int, x: Metres, y: Metres, top: Length) -> Haul {
+  proved require 0 <= dig < events.size and events[dig] is :dig(_, _)
+
+  claim every rock: Text {
+    result.of(rock) == lost_in_hole(events, dig, x, y, top, rock)
+  }
+
+  claim result.has_more_above == (lost_at(events, dig, Place { x, y, z: top + 0.01 }) is not none)
+
+  :dig(_, pit) = events[dig] else never
+  above = Place { x, y, z: top + 0.01 }.point()
+
+  // A pit only narrows on the way down, so a hole that starts outside it never meets it.
+  if not pit.holds(above) { return Haul {} }
+  var haul = Haul { has_more_above: rock_at(events[..dig], above) is not none }
+  distance = pit.outline.distance(above.xy())
+  for depth in 0..(top - pit.floor).units {
+    invariant every rock: Text {
+      haul.of(rock) == range_list(0, depth).count(done => {
+        lost_at(events, dig, Place { x, y, z: top - Metres.units(done) }) == some(rock)
+      })
+    }
+
+    point = Place { x, y, z: top - Metres.units(depth) }.point()
+    if pit.holds_at(distance, point.z) and rock_at(events[..dig], point) is some(rock) {
+      haul.centimetres.get_or_insert(rock, 0) += 1
+    }
+  }
+
+  haul
+}
+
+fn measure(events: [Event], dig: Int, grid: Grid, top: Length) -> Haul {
+  proved require 0 <= dig < events.size and events[dig] is :dig(_, _)
+
+  claim every rock: Text {
+    result.of(rock)
+      == grid.northings.sum(y => grid.eastings.sum(x => lost_in_hole(events, dig, x, y, top, rock)))
+  }
+
+  claim result.has_more_above == any y in grid.northings {
+    any x in grid.eastings {
+      lost_at(events, dig, Place { x, y, z: top + 0.01 }) is not none
+    }
+  }
+
+  combined(parallel.map(grid.northings, y => {
+    combined(grid.eastings.map(x => drill(events, dig, x, y, top)))
+  }))
 }
 
 pub type Refusal = no_dig | top_too_low(dig: Text, floor: Metres)
@@ -90,7 +166,9 @@ fn measure_all(events: [Event], survey: Survey) -> List<(Text, Haul)> {
 
   var hauls = List<(Text, Haul)>()
   for index, event in events {
-    if event is :dig(name, pit) { hauls.push((name, measure(events[..index], pit, survey))) }
+    if event is :dig(name, pit) {
+      hauls.push((name, measure(events, index, survey.grid_over(pit), survey.top)))
+    }
   }
 
   hauls
