@@ -24,7 +24,14 @@ pub fn Core.new(take name: Text, collar: Place, before: Size? = none) -> Core {
 }
 
 // Returns the events that made the ground which the core is checked against.
-pub fn Core.ground(self, events: [Event]) -> [Event] { events[..(@before else events.size)] }
+pub fn Core.ground(self, events: [Event]) -> [Event] {
+  require (@before else 0) <= events.size
+
+  claim never panics
+  claim identical(result, if @before is some(dig) { events[..dig] } else { events })
+
+  events[..(@before else events.size)]
+}
 
 // Returns the depth that the log goes down to.
 pub fn Core.reached(self) -> Depth { @log.last()?.to else 0 }

@@ -94,6 +94,11 @@ pub fn rock_names(events: [Event]) -> Set<Text> {
 
 // Returns the index of the dig that has this name.
 pub fn find_dig(events: [Event], name: Str) -> Int? {
+  claim match result {
+    some(index) => 0 <= index < events.size and events[index] is :dig(found, _) and found == name
+    none => every event in events { not (event is :dig(other, _) and other == name) }
+  }
+
   events.find_where(event => event is :dig(its_name, _) and its_name == name)
 }
 

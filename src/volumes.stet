@@ -156,6 +156,20 @@ pub Refusal is Shown {
 
 // Returns each dig's name and haul, oldest first.
 fn measure_all(events: [Event], survey: Survey) -> List<(Text, Haul)> {
+  spec digs = range_list(0, events.size).filter(index => events[index] is :dig(_, _))
+  claim succeeds
+    == (events.any(event => event is :dig(_, _)) and every event in events {
+      if event is :dig(_, pit) { pit.floor < survey.top }
+    })
+
+  claim if succeeds {
+    result.size == digs.size and every number, dig in digs {
+      events[dig] is :dig(name, pit)
+        and result[number].0 == name
+        and identical(result[number].1, measure(events, dig, survey.grid_over(pit), survey.top))
+    }
+  }
+
   // Measuring can be slow, so the refusals come first.
   if not events.any(event => event is :dig(_, _)) { fail Refusal.no_dig }
   for event in events {
@@ -179,6 +193,13 @@ type Volume = i128
 
 // Returns the volume of each of these rocks that the haul has, and then their total.
 fn Haul.volumes(self, rocks: [Text], cell: Cell) -> List<(Text, Volume)> {
+  spec listed = result[..result.size - 1]
+  claim result.size > 0 and result[result.size - 1].1 == listed.sum(((_, volume)) => volume)
+  claim listed.map(((rock, _)) => rock) == rocks.filter(rock => @centimetres.has(rock))
+
+  // The cell's side is in centimetres here, and a hundredth of a cubic metre is 10,000 cubic ones.
+  claim every (rock, volume) in listed { volume * 10_000 == @of(rock) * cell.units * cell.units }
+
   side = i128(cell.units / 100)
   taken = rocks.filter(rock => @centimetres.has(rock))
   volumes = taken.map(rock => (Text(rock), side * side * @centimetres[rock]))
@@ -186,13 +207,14 @@ fn Haul.volumes(self, rocks: [Text], cell: Cell) -> List<(Text, Volume)> {
 }
 
 pub fn report(events: [Event], survey: Survey) -> Text {
-  var hauls = measure_all(events, survey), all = Haul {}, warnings = ""
+  var hauls = measure_all(events, survey), warnings = ""
   for (name, haul) in hauls {
-    all.add(haul)
     if haul.has_more_above { warnings += "{name} also takes rock above the top.\n" }
   }
 
-  if hauls.size > 1 { hauls.push(("(all)", all)) }
+  if hauls.size > 1 {
+    hauls.push(("(all)", combined(hauls.map(((_, haul)) => haul))))
+  }
 
   newest_first = rock_names(events).keys().reversed()
   var rows: List<List<Text>> = [["dig", "rock", "cubic metres"]]
