@@ -59,11 +59,12 @@ pub fn bed_at(events: [Event], today: Point) -> Int? {
   for index, event in reverse events {
     invariant bed_after(events, today) == (bed_after(events[..index], point) else bed)
 
-    if event.removes(point) { break }
-
-    // A deposit only fills what's empty, so an older one that reaches the point still wins.
-    if event.reaches(point) { bed = index }
-    point = event.undo(point)
+    match event {
+      // A deposit only fills what's empty, so an older one that reaches the point still wins.
+      :deposit(_, _) => if event.reaches(point) { bed = index }
+      :erosion(_) | :dig(_, _) => if event.removes(point) { break }
+      :tilt(_) | :fault(_) => point = event.undo(point)
+    }
   }
 
   bed
