@@ -16,12 +16,16 @@ pub data Survey {
 
 pub Survey is cli.Cli { top as "--top Z", cell as "--cell METRES" }
 
+// They're a cell apart, and each is halfway between two multiples of the cell.
+spec fn are_centres(coordinates: [Metres], cell: Cell) -> Bool {
+  (every centre in coordinates { 2 * centre.units.floor_mod(cell.units) == cell.units })
+    and every i in 1..coordinates.size { coordinates[i] == coordinates[i - 1] + cell }
+}
+
 // Returns the centres of the squares along one axis, from the one that has `low` to the one that
 // has `high`.
 fn centres(cell: Cell, low: F64, high: F64) -> List<Metres> {
-  // They're a cell apart, and the squares have a corner at 0.
-  claim every centre in result { 2 * centre.units.floor_mod(cell.units) == cell.units }
-  claim every i in 1..result.size { result[i] == result[i - 1] + cell }
+  claim are_centres(result, cell)
 
   [first, last] = [low, high].map(end => {
     (end / F64(cell)).floor().to_int() else panic("no pit reaches that far")
@@ -34,6 +38,8 @@ fn centres(cell: Cell, low: F64, high: F64) -> List<Metres> {
 data Grid { eastings: List<Metres>, northings: List<Metres> }
 
 fn Survey.grid_over(self, pit: Pit) -> Grid {
+  claim are_centres(result.eastings, @cell) and are_centres(result.northings, @cell)
+
   (south_west, north_east) = pit.extent(F64(@top + 0.01))
   Grid {
     eastings: centres(@cell, south_west.x, north_east.x),
