@@ -38,7 +38,8 @@ None.
 - The collar of a core that's `before` a dig is given as the ground lay then. Later tilts and faults
   don't move it.
 - `volumes` reads each hole from the top down to a centimetre above the floor. Its time grows with
-  the dig's size up to the top, air included, so a top far above the ground is slow.
+  the dig's size up to the top, air included, so a top far above the ground is slow. An absurd one,
+  over sloping walls, can fill the memory.
 - `--cell` is a length like any other, so `2.00` is accepted, and one beyond 100,000 km is refused.
 - Names are compared exactly, so `Marl` isn't `marl`, and nor is one that differs by an invisible
   character or by how an accent was typed. `check` points out any logged rock that the history never

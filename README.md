@@ -1,8 +1,9 @@
 # quarry
 
-Keeps your idea of the ground as a short history of deposits, tilts, faults and erosion. To find the
-rock at a point, it undoes the events from newest to oldest. From that it draws cross sections,
-predicts boreholes and lists disagreements with the cores that you drilled.
+Keeps your idea of the ground as a short history of deposits, tilts, faults, erosion and digs. To
+find the rock at a point, it undoes the events from newest to oldest. From that it draws cross
+sections, predicts boreholes, lists disagreements with the cores that you drilled, and measures how
+much of each rock a dig takes.
 
 To build it, run `stet build`. That writes tmp/main, which the examples below call `quarry`.
 
@@ -28,13 +29,27 @@ Write one event on each line, oldest first. A `#` starts a comment. This is exam
 | `fault SENSE SLIP dip ANGLE toward BEARING through X Y Z` | Slides the side above the plane along it. SENSE is `normal` (down the dip), `reverse` (up it), `left` or `right` (lateral). If the plane is vertical, the side that it dips toward slides. For oblique slip, write two faults on one plane. |
 | `erode to Z` | Takes away everything above that elevation. |
 | `erode dip ANGLE toward BEARING through X Y Z` | Takes away everything above a sloping plane. |
+| `dig NAME to Z wall ANGLE around X Y  X Y  X Y ...` | Digs a pit, with a level floor at that elevation inside the corners. Its walls lean outward at ANGLE from the horizontal, from 10 to 90. They curve round the corners, and rise without end. |
 
 X runs east, Y runs north and Z is the elevation, as the ground lay when the event happened. Lengths
 are in metres and angles in degrees, with at most two decimals. A bearing is clockwise from north,
 or one of the 16 compass points. A rock's name is one word.
 
 **Boundaries.** A point on a bed's top belongs to that bed, a point on an erosion surface isn't
-eroded, and a point on a fault belongs to the side that didn't slide. "On" means within a micrometre.
+eroded, and a point on a fault belongs to the side that didn't slide. A point on a dig's floor
+stays, but a point on its wall goes, so cuts that share a wall leave no film between them. "On"
+means within a micrometre.
+
+**Digs.** examples/pit.history is the same ground, with these lines at the end:
+
+    dig strip to 64 wall 35 around 10 -10  90 -10  90 50  50 50  50 35  10 35
+    dig bench to 30 wall 75 around 25 5  75 5  75 25  25 25
+    deposit spoil to 34
+
+Each dig has its own one-word name. Its outline has three or more corners, and may run either way
+round and be concave, but can't repeat a corner, or cross or touch itself. Later tilts and faults
+carry the hollow along, and later deposits fill it. So write backfill as `deposit ROCK to Z`, which
+like any deposit also fills the other empty places up to Z.
 
 ## Asking about it
 `at` names the rock at X Y Z, or prints `empty`. `trace` shows how it got there.
@@ -110,6 +125,11 @@ and write `empty` for a cavity.
       40    44.5  limestone
       44.5  45.7  empty
 
+A core is checked against today's ground. If its rock has since been dug, name the dig, as
+examples/pit.cores does. It's then checked against the ground as it lay just before that dig.
+
+    core BH1 at 40 20 72 before strip
+
 Every disagreement is listed, unless you give a `--tolerance`. That leaves out each unbroken stretch
 of disagreement that's no thicker than it.
 
@@ -121,6 +141,36 @@ of disagreement that's no thicker than it.
     2 disagreements, over 4.09 m of the 145.28 m logged in 3 cores.
     That leaves out 2 within the tolerance of 0.10 m.
 
+`volumes` says how much of each rock each dig takes, from the ground as it lay just before it. So
+overlapping digs never count rock twice, and backfill that's dug again counts like any rock.
+
+    $ quarry volumes examples/pit.history --top 76
+    dig    rock       cubic metres
+    strip  gravel         63284.50
+    strip  sandstone       9213.60
+    strip  (total)        72498.10
+    bench  sandstone      29352.10
+    bench  oolite         19367.47
+    bench  marl            5065.00
+    bench  limestone       4858.23
+    bench  (total)        58642.80
+    (all)  gravel         63284.50
+    (all)  sandstone      38565.70
+    (all)  oolite         19367.47
+    (all)  marl            5065.00
+    (all)  limestone       4858.23
+    (all)  (total)       131140.90
+
+It divides the map into squares, with a corner at 0 0, and reads a hole down the centre of each,
+from `--top` to the dig's floor. Each centimetre of rock that the dig empties counts as 0.01 m times
+the square's area. `--cell` sets a square's side, in whole metres, and is 1 unless you give it. A
+coarser cell is quicker and less exact: with `--cell 5`, this pit has a 25th of the holes, its total
+is 0.2% less, and its limestone is 10% less.
+
+The top has to be above every floor. Put it just above the ground, since the air is read too. If a
+dig also takes rock a centimetre above it, a line after the table says so, as in
+`strip also takes rock above the top.`
+
 The exit code is 1 if `check` lists a disagreement, and 2 for a mistake in a file or in the command,
 or if the answer couldn't be written.
 
@@ -131,11 +181,12 @@ Proved, for every history:
 - An event never moves or cuts rock that formed after it. Wherever the older events left no rock of
   their own, the ground is what the newer ones would have made alone.
 - A deposit never replaces rock, and erosion never adds or changes any.
+- A dig takes all the rock within its walls, and changes nothing else.
 - A predicted borehole's intervals cover its whole depth without gaps or overlaps. At every whole
   centimetre, it has the rock of the point that's that far straight below the collar.
 - A trace undoes the events one at a time, each from where the last one left the point. It stops at
-  the deposit that made the point's rock. For an empty point, it stops at the erosion that last took
-  rock from it, or goes all the way back if it never held any.
+  the deposit that made the point's rock. For an empty point, it stops at the erosion or the dig
+  that last took rock from it, or goes all the way back if it never held any.
 - A section's points are evenly spaced, each coordinate to the nearest centimetre.
 - A core's log is in order of depth, with no overlaps.
 - With no tolerance, `check` finds every logged centimetre that differs from the history, and no
@@ -143,19 +194,30 @@ Proved, for every history:
 - Each core's disagreements name the right two rocks, run down the hole, and never repeat or
   overlap. Their total in metres is the sum of their lengths, and the check passes just when there
   are none.
+- In each hole that `volumes` reads, it counts just the centimetres of each rock that are there
+  before the dig and not after it, from the top to the floor. A dig's volume of a rock is the sum
+  over its holes, times a square's area, and its total is the exact sum of its rows. It finds rock
+  above the top just when the dig takes some a centimetre above one of the grid's centres.
+- `volumes` measures every dig, oldest first. It refuses a history that was read just when there's
+  no dig, or the top isn't above every floor.
 
 The proofs are about calls that finish, and they stop at these places. The rest is only tested.
 - **The geometry.** The proofs take as given how a place becomes floating-point numbers, which side
-  of a plane it's on, and where a tilt or a fault moves it. So the micrometre at a boundary is only
-  tested, from both sides and across the whole map. The geometry is compared with cases worked by
-  hand, and with a separate model that runs random histories forward.
+  of a plane or of a dig's wall it's on, and where a tilt or a fault moves it. So the micrometre at
+  a boundary is only tested, from both sides and across the whole map. The geometry is compared with
+  cases worked by hand, and with a separate model that runs random histories forward.
+- **Which holes `volumes` reads.** They're proved to be at the squares' centres, each once. That
+  they include every centre which the dig reaches is only tested, against holes over a wider area.
 - **What goes in.** The proofs begin with the events and cores that were read. That those are what
   the files say, and that a mistyped line is refused, is tested, as is the command line. So the
-  level that a thickness is measured from is only tested, by examples and on random histories.
+  level that a thickness is measured from is only tested, by examples and on random histories. So
+  are which outlines are refused, and that an older core gets the dig that it names.
 - **What comes out.** The proofs end before anything is printed. What `at`, `trace`, `borehole`,
   `section` and `check` print is compared with the model on random histories. That includes which
   lines of a trace give a position, a section's symbols and key, and the counts and the logged
-  length in a check. A section's ruler and the exit codes are tested by examples.
+  length in a check. The table of `volumes`, with its list of rocks, its `(all)` rows and its
+  warnings, is compared with holes before and after each dig, on random histories. A section's ruler
+  and the exit codes are tested by examples.
 
 It's checked at run time that lengths and depths are in range, that a logged interval ends deeper
-than it starts, and that a section has a width and a height.
+than it starts, that a section has a width and a height, and that a cell is whole metres.

@@ -485,6 +485,25 @@ test "volumes needs a dig, a top above every floor and a whole cell" with scenar
   })
 }
 
+const example_pit: [u8] = embed "../examples/pit.history"
+const example_pit_cores: [u8] = embed "../examples/pit.cores"
+
+test "the example pit agrees with its cores, and has the volumes in README.md" with scenarios {
+  with_tool(() => {
+    write_file("pit", example_pit)
+    write_file("cores", example_pit_cores)
+    expect run_command("check pit cores --tolerance 0.1").exit_code == 0
+    expect unpadded_lines(run_command("volumes pit --top 76").stdout)[9..] == [
+      "(all) gravel 63284.50",
+      "(all) sandstone 38565.70",
+      "(all) oolite 19367.47",
+      "(all) marl 5065.00",
+      "(all) limestone 4858.23",
+      "(all) (total) 131140.90",
+    ]
+  })
+}
+
 test "a reader that goes away ends the tool with 141" with scenarios {
   with_tool(() => {
     process = start_command("section history --from 0 0 --to 300 0 --top 80 --bottom 0")
