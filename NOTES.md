@@ -1,13 +1,17 @@
 # Notes
 
 ## Open questions
-None.
+- Should a fill ever replace rock that's already in its pit? The ticket has it lay its rock
+  "throughout the inside of the walls", but rule 3 says that a new bed never replaces rock. They
+  clash where an earlier fill or deposit has put rock in the pit. Rule 3 is kept, so a fill takes
+  only the empty places, and a second fill lies on top of the first. To replace rock, dig it first.
 
 ## Rules that must always hold
 1. An event never moves or cuts rock that formed after it.
 2. Every point has exactly one rock name or is empty, and a point on a boundary always goes to the
    same side of it.
-3. A new bed never replaces rock that's already there, and erosion only ever takes rock away.
+3. A new bed, whether a deposit or a fill, never replaces rock that's already there, and erosion
+   only ever takes rock away.
 4. A predicted borehole covers its whole depth, with no gaps and no overlaps.
 5. A borehole or a section shows the same rock that I get by asking about each of its points.
 6. Every place where a core differs from the prediction is reported once, and no other place is. Only
@@ -17,16 +21,19 @@ None.
 9. Each volume is exactly the rock that holes at the squares' centres show just before the dig and
    not just after it, so overlapping digs never count rock twice. Totals are exact sums.
 10. Digs make no difference to the answers for files that have none.
+11. A fill changes nothing outside its dig's walls, below its floor or above its top.
+12. Fills make no difference to the answers for files that have none.
 
 ## Other rules that a user would notice
 - A history has to begin with a deposit, and a deposit is refused if the deposits just before it have
   already filled the ground to its top. Both usually mean that the history was written newest first.
+  A fill between them makes no difference to that, since it leaves no new hollow.
 - A deposit doesn't drape the ground. It's thicker in hollows, and missing on hills.
-- `T thick` is refused straight after a tilt, a fault, a sloping erosion or a dig, since no level is
-  left to measure from. After an `erode to`, it measures from that surface, even if a bed lies lower
-  in a hollow, unless the erosion is above all the rock and so changes nothing. To judge that, a tilt
-  is taken to raise rock to every height, a reverse fault to raise the highest rock, and a sloping
-  erosion or a dig to spare it.
+- `T thick` is refused straight after a tilt, a fault, a sloping erosion, a dig or a fill, since no
+  level is left to measure from. After an `erode to`, it measures from that surface, even if a bed
+  lies lower in a hollow, unless the erosion is above all the rock and so changes nothing. To judge
+  that, a tilt is taken to raise rock to every height, a reverse fault to raise the highest rock, and
+  a sloping erosion or a dig to spare it. A fill that stands above the ground is the highest rock.
 - A tilt is a rigid turn of all the ground, so beds keep their true thickness.
 - Planes have no edges: a fault or an erosion surface crosses the whole map.
 - The micrometre at a dig's wall is measured square to the wall, as it is for a plane. A point where
@@ -35,6 +42,8 @@ None.
   lie on the straight line between its neighbours. Whether an outline touches itself is judged
   exactly, with no margin.
 - Any word can name a dig, even a rock's name. The names of digs, rocks and cores are separate.
+- A fill that finds no empty place is accepted, and its rock still counts as deposited.
+- Any tilt or fault between a dig and its fill is refused, even one that doesn't move the pit.
 - The collar of a core that's `before` a dig is given as the ground lay then. Later tilts and faults
   don't move it.
 - `volumes` reads each hole from the top down to a centimetre above the floor. Its time grows with
