@@ -1,11 +1,12 @@
 // A history is a list of events, oldest first. Before the first, everywhere is empty.
-import ./geometry { Fault, Plane, Point, Tilt, is_above }
+import ./geometry { Fault, Length, Plane, Point, Tilt, is_above, is_higher }
 import ./pit { Pit }
 
 pub type Event =
-  | deposit(rock: Text, top: Plane)  // fills every empty place that isn't above `top`
-  | erosion(surface: Plane)          // empties every place above `surface`
-  | dig(name: Text, pit: Pit)        // empties every place in `pit`
+  | deposit(rock: Text, top: Plane)          // fills every empty place that isn't above `top`
+  | erosion(surface: Plane)                  // empties every place above `surface`
+  | dig(name: Text, pit: Pit)                // empties every place in `pit`
+  | fill(rock: Text, top: Length, pit: Pit)  // fills every empty place in `pit`, up to `top`
   | tilt(Tilt)
   | fault(Fault)
 
@@ -14,13 +15,25 @@ pub fn Event.undo(self, point: Point) -> Point {
   match self {
     :tilt(tilt) => tilt.undo(point)
     :fault(fault) => fault.undo(point)
-    :deposit(_, _) | :erosion(_) | :dig(_, _) => point
+    :deposit(_, _) | :erosion(_) | :dig(_, _) | :fill(_, _, _) => point
+  }
+}
+
+// Returns the rock that the event lays, if it's a deposit or a fill.
+pub fn Event.rock(self) -> Str? {
+  match self {
+    :deposit(rock, _) | :fill(rock, _, _) => rock
+    :erosion(_) | :dig(_, _) | :tilt(_) | :fault(_) => none
   }
 }
 
 // Returns true if the event lays rock at this point, provided that it's empty.
 pub fn Event.reaches(self, point: Point) -> Bool {
-  self is :deposit(_, top) and not is_above(point, top)
+  match self {
+    :deposit(_, top) => not is_above(point, top)
+    :fill(_, top, pit) => not is_higher(point.z, F64(top)) and pit.holds(point)
+    :erosion(_) | :dig(_, _) | :tilt(_) | :fault(_) => false
+  }
 }
 
 // Returns true if the event takes away whatever is at this point.
@@ -28,13 +41,15 @@ pub fn Event.removes(self, point: Point) -> Bool {
   match self {
     :erosion(surface) => is_above(point, surface)
     :dig(_, pit) => pit.holds(point)
-    :deposit(_, _) | :tilt(_) | :fault(_) => false
+    :deposit(_, _) | :fill(_, _, _) | :tilt(_) | :fault(_) => false
   }
 }
 
 // What a history means: how its newest event changes the ground that the older ones left.
 pub spec fn bed_after(events: [Event], point: Point) -> Int? {
-  claim if result is some(bed) { 0 <= bed < events.size and events[bed] is :deposit(_, _) }
+  claim if result is some(bed) {
+    0 <= bed < events.size and events[bed] is :deposit(_, _) | :fill(_, _, _)
+  }
 
   newest = events.last() else return none
   older = events[..events.size - 1]
@@ -45,12 +60,17 @@ pub spec fn bed_after(events: [Event], point: Point) -> Int? {
     }
     :erosion(surface) => if is_above(point, surface) { none } else { bed_after(older, point) }
     :dig(_, pit) => if pit.holds(point) { none } else { bed_after(older, point) }
+    :fill(_, top, pit) => match bed_after(older, point) {
+      some(bed) => bed
+      none => if is_higher(point.z, F64(top)) or not pit.holds(point) { none } else { older.size }
+    }
     :tilt(tilt) => bed_after(older, tilt.undo(point))
     :fault(fault) => bed_after(older, fault.undo(point))
   }
 }
 
-// Returns the index of the deposit that made the rock at a point, or none if the point is empty.
+// Returns the index of the deposit or the fill that made the rock at a point, or none if the point
+// is empty.
 pub fn bed_at(events: [Event], today: Point) -> Int? {
   claim result == bed_after(events, today)
 
@@ -60,8 +80,8 @@ pub fn bed_at(events: [Event], today: Point) -> Int? {
     invariant bed_after(events, today) == (bed_after(events[..index], point) else bed)
 
     match event {
-      // A deposit only fills what's empty, so an older one that reaches the point still wins.
-      :deposit(_, _) => if event.reaches(point) { bed = index }
+      // A bed only fills what's empty, so an older one that reaches the point still wins.
+      :deposit(_, _) | :fill(_, _, _) => if event.reaches(point) { bed = index }
       :erosion(_) | :dig(_, _) => if event.removes(point) { break }
       :tilt(_) | :fault(_) => point = event.undo(point)
     }
@@ -74,20 +94,20 @@ pub fn bed_at(events: [Event], today: Point) -> Int? {
 pub fn rock_at(events: [Event], point: Point) -> Str? {
   claim never panics
   claim match bed_after(events, point) {
-    some(bed) => events[bed] is :deposit(rock, _) and result == some(rock)
+    some(bed) => events[bed] is :deposit(rock, _) | :fill(rock, _, _) and result == some(rock)
     none => result is none
   }
 
   bed = try bed_at(events, point)
-  :deposit(rock, _) = events[bed] else never
+  rock = events[bed].rock() else never
   rock
 }
 
-// Returns the rocks in the order that they were first deposited.
+// Returns the rocks in the order that they were first laid, by a deposit or by a fill.
 pub fn rock_names(events: [Event]) -> Set<Text> {
   var names = Set<Text>()
   for event in events {
-    if event is :deposit(rock, _) { names.add(rock) }
+    if event.rock() is some(rock) { names.add(rock) }
   }
 
   names
@@ -131,4 +151,35 @@ pub proof fn erosion_only_removes(events: [Event], surface: Plane, point: Point)
 pub proof fn digs_only_remove(events: [Event], name: Text, pit: Pit, point: Point) {
   spec after = bed_after(events + [:dig(name, pit)], point)
   claim if pit.holds(point) { after is none } else { after == bed_after(events, point) }
+}
+
+// A fill lays its rock in every empty place inside its pit, up to its top.
+pub proof fn fills_leave_no_hollow(
+  events: [Event],
+  rock: Text,
+  top: Length,
+  pit: Pit,
+  point: Point,
+) {
+  claim if rock_at(events, point) is none
+      and pit.holds(point)
+      and not is_higher(point.z, F64(top)) {
+    rock_at(events + [:fill(rock, top, pit)], point) == some(rock)
+  }
+}
+
+// A fill never replaces rock, and changes nothing outside its walls, on or below its floor, or
+// above its top.
+pub proof fn fills_change_nothing_else(
+  events: [Event],
+  rock: Text,
+  top: Length,
+  pit: Pit,
+  point: Point,
+) {
+  spec is_unchanged = bed_after(events + [:fill(rock, top, pit)], point) == bed_after(events, point)
+  claim if bed_after(events, point) is not none { is_unchanged }
+  claim if not pit.holds(point) { is_unchanged }
+  claim if not is_higher(point.z, F64(pit.floor)) { is_unchanged }
+  claim if is_higher(point.z, F64(top)) { is_unchanged }
 }

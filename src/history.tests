@@ -1,5 +1,6 @@
 import vectors { vec3 }
 import ./geometry { Degrees, Length, Metres, Place, Slope, level }
+import ./outline { Corner, Outline }
 
 fn level_at(z: Metres) -> Plane { Plane(Place { x: 0, y: 0, z }, level) }
 
@@ -49,6 +50,42 @@ test "tilting there and back leaves every contact where it was" {
     expect rock_on_line(events, F64(x), 0.0) == "shale"
     expect rock_on_line(events, F64(x), 0.01) == "lime"
   }
+}
+
+// Its floor runs from x = 0 to x = 10, and its walls are vertical.
+fn trench(floor: Length) -> Pit {
+  corners: List<(Length, Length)> = [(0, -5), (10, -5), (10, 5), (0, 5)]
+  Pit(floor, 90, Outline(corners.map(((x, y)) => Corner { x, y })))
+}
+
+test "a fill takes its walls and its top, but not its floor, each to a micrometre" {
+  // The erosion leaves the walls and the floor in the air, so only the fill decides each point.
+  events =
+    two_beds() + [:dig("pit", trench(4)), :erosion(level_at(1)), :fill("spoil", 8, trench(4))]
+  (x, z, rock) = each(
+    (5.0, 4.0 + 0.999e-6, "empty"),
+    (5.0, 4.0 + 1.001e-6, "spoil"),
+    (5.0, 8.0 + 0.999e-6, "spoil"),
+    (5.0, 8.0 + 1.001e-6, "empty"),
+    (10.0 + 0.999e-6, 6.0, "spoil"),
+    (10.0 + 1.001e-6, 6.0, "empty"),
+    (10.0, 8.0, "spoil"),
+    (10.0, 4.0, "empty"),
+  )
+  expect rock_on_line(events, x, z) == rock
+}
+
+test "a fill lies on whatever is already in its pit" {
+  earlier: Event = each(:deposit("silt", level_at(6)), :fill("silt", 6, trench(4)))
+  events = two_beds() + [:dig("pit", trench(4)), earlier, :fill("spoil", 8, trench(4))]
+  (z, rock) = each((4.0, "lime"), (4.01, "silt"), (6.0, "silt"), (6.01, "spoil"), (8.01, "empty"))
+  expect rock_on_line(events, 5.0, z) == rock
+}
+
+test "a fill's rock takes its turn among the deposits" {
+  later: List<Event> = [:fill("spoil", 8, trench(4)), :deposit("clay", level_at(12))]
+  events = two_beds() + [:dig("pit", trench(4))] + later + [:fill("shale", 14, trench(4))]
+  expect rock_names(events).keys() == ["shale", "lime", "spoil", "clay"]
 }
 
 type Angle = Degrees where 0 <= it <= 180

@@ -23,8 +23,8 @@ fn walk_back(events: [Event], today: Point) -> Walk {
     identical(point, position_before(events, count, today))
   }
 
-  // Rock is put down to the deposit that `at` names, and emptiness to an erosion or a dig that
-  // took rock away from there.
+  // Rock is put down to the deposit or the fill that `at` names, and emptiness to an erosion or a
+  // dig that took rock away from there.
   claim match (bed_after(events, today), result.cause) {
     (some(bed), cause) => cause == some(bed)
     (none, some(cause)) => {
@@ -59,7 +59,7 @@ fn walk_back(events: [Event], today: Point) -> Walk {
 }
 
 // Lists each event that's undone, and where that leaves the point if it moves. It stops at the
-// deposit that made the rock, or at the erosion or the dig that last emptied the point.
+// deposit or the fill that made the rock, or at the erosion or the dig that last emptied the point.
 pub fn report(history: History, today: Place) -> Text {
   Walk { path, cause } = walk_back(history.events, today.point())
   var rows: List<List<Text>> = [["line", "undone", "x", "y", "z"], ["", "(today)"] + cells(path[0])]
