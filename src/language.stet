@@ -18,24 +18,33 @@ type Floor {
   peak: F64,               // there's no rock above this elevation
 }
 
+// What the lines so far have left for a fill to go in.
+type Workings {
+  digs: Map<Text, Dig> = Map(),
+  moved_on: Int? = none,  // the line of the latest tilt or fault
+}
+
+data Dig { line_number: Int, pit: Pit }
+
 pub fn read_history(text: Str) -> History {
   var lines = read_lines(text), events = List<Event>(), floor = Floor { peak: -F64.infinity() }
-  var dig_lines = Map<Text, Int>()
+  var workings = Workings {}
   for edit line in lines {
-    event = read_event(edit line, edit floor)
+    event = read_event(edit line, edit floor, workings)
     line.finish()
     if events.is_empty() and event is not :deposit(_, _) {
       fail line.mistake("a history is written oldest first, so it has to begin with a deposit")
     }
 
-    if event is :dig(name, _) {
-      if dig_lines.get(name) is some(earlier) {
-        fail line.mistake("there's already a dig named {name}, on line {earlier}")
+    if event is :dig(name, pit) {
+      if workings.digs.get(name) is some(earlier) {
+        fail line.mistake("there's already a dig named {name}, on line {earlier.line_number}")
       }
 
-      dig_lines[name] = line.number
+      workings.digs[name] = Dig { line_number: line.number, pit }
     }
 
+    if event is :tilt(_) | :fault(_) { workings.moved_on = line.number }
     events.push(event)
   }
 
@@ -46,10 +55,10 @@ pub fn read_history(text: Str) -> History {
   History { events, lines }
 }
 
-type Verb = deposit | erode | tilt | fault | dig
+type Verb = deposit | erode | tilt | fault | dig | fill
 
-fn read_event(edit line: Line, edit floor: Floor) -> Event {
-  match line.read("deposit, erode, tilt, fault or dig", word => Verb.from_name(word)) {
+fn read_event(edit line: Line, edit floor: Floor, workings: Workings) -> Event {
+  match line.read("deposit, erode, tilt, fault, dig or fill", word => Verb.from_name(word)) {
     :deposit => read_deposit(edit line, edit floor)
     :erode => read_erosion(edit line, edit floor)
     :tilt => {
@@ -65,13 +74,14 @@ fn read_event(edit line: Line, edit floor: Floor) -> Event {
       floor = Floor { peak: floor.peak }
       read_dig(edit line)
     }
+    :fill => read_fill(edit line, edit floor, workings)
   }
 }
 
 // deposit ROCK to Z
 // deposit ROCK THICKNESS thick
 fn read_deposit(edit line: Line, edit floor: Floor) -> Event {
-  rock = line.read("a rock's name", word => if word == empty { none } else { Text(word) })
+  rock = read_rock(edit line)
   top: Metres = if line.accept("to") {
     line.length("an elevation")
   } else {
@@ -147,6 +157,34 @@ fn read_dig(edit line: Line) -> Event {
 
   outline = Outline(corners) catch flaw { fail line.mistake(flaw.text()) }
   :dig(name, Pit(z, wall, outline))
+}
+
+// fill NAME with ROCK to Z
+fn read_fill(edit line: Line, edit floor: Floor, workings: Workings) -> Event {
+  name = line.read("a dig's name", word => some(Text(word)))
+  line.keyword("with")
+  rock = read_rock(edit line)
+  line.keyword("to")
+  top = line.length("an elevation")
+
+  dig = workings.digs.get(name) else fail line.mistake("there's no earlier dig named {name}")
+  if workings.moved_on is some(moved) and moved > dig.line_number {
+    fail line.mistake(
+      "{name} was dug before the tilt or fault on line {moved}, so it can't be filled"
+    )
+  }
+
+  if top <= dig.pit.floor {
+    fail line.mistake("this lays no rock, since the floor of {name} is at {dig.pit.floor}")
+  }
+
+  // A fill isn't level across the map, but it opens no hollow, and it may stand above the ground.
+  floor = Floor { filled: floor.filled, peak: max(floor.peak, F64(top)) }
+  :fill(rock, top, dig.pit)
+}
+
+fn read_rock(edit line: Line) -> Text {
+  line.read("a rock's name", word => if word == empty { none } else { Text(word) })
 }
 
 fn read_positive(edit line: Line, wanted: Str) -> Metres {

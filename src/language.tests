@@ -183,9 +183,67 @@ test "two digs can't share a name, but a dig and a rock can" {
     == "5: there's already a dig named pit, on line 2"
 }
 
+test "a fill takes the walls and the floor of the dig that it names" {
+  text = "{dug}dig deeper to 1 wall 90 around 5 0  20 0  20 9  5 9\nfill pit with spoil to 12"
+
+  // Its east wall and half of its floor stand in the deeper pit, and its top is above the ground.
+  expect rock(text, 9, 5, 6) == "spoil" and rock(text, 9.01, 5, 6) == "empty"
+  expect rock(text, 7, 5, 4.01) == "spoil" and rock(text, 7, 5, 4) == "empty"
+  expect rock(text, 0, 5, 12) == "spoil" and rock(text, -0.01, 5, 12) == "empty"
+  expect rock(text, 0, 5, 12.01) == "empty"
+}
+
+test "a fill needs an earlier dig, a top above its floor and a rock" {
+  expect refusal("fill pit with b to 5") == "1: there's no earlier dig named pit"
+  expect refusal("{dug}fill Pit with b to 5") == "3: there's no earlier dig named Pit"
+  expect refusal("{dug}fill a with b to 5") == "3: there's no earlier dig named a"
+  expect refusal("{dug}fill pit with empty to 5") == `3: expected a rock's name, but found "empty"`
+  expect refusal("{dug}fill pit with b to {each("4", "3.99")}")
+    == "3: this lays no rock, since the floor of pit is at 4.00"
+  expect refusal("{dug}fill pit with b to 4.01") == "accepted"
+}
+
+test "a fill is refused if there's any tilt or fault between it and its dig" {
+  move = each(
+    "tilt 5 toward N about 0 0 0",
+    "tilt 0 toward N about 0 0 0",
+    "fault left 1 dip 90 toward E through 500 0 0",
+  )
+  text = "{dug}\n{move}\ndig new to 2 wall 90 around 0 0 9 0 0 9\nerode to 9\ndeposit b to 3\n"
+  expect refusal("{text}fill pit with c to 6")
+    == "8: pit was dug before the tilt or fault on line 4, so it can't be filled"
+  expect refusal("{text}fill new with c to 6") == "accepted"
+  expect refusal("{text}{move}\nfill new with c to 6").starts_with("9: new was dug before")
+}
+
+test "a fill that finds its pit full is accepted, and changes nothing" {
+  expect rock("{dug}fill pit with b to 8\nfill pit with c to 6", 5, 5, 6) == "b"
+}
+
+test "a fill leaves no level to measure a thickness from" {
+  before = each("", "deposit b to 5\n", "erode to 9\n")
+  after = each("", "erode to 10.01\n")
+  expect refusal("{dug}{before}fill pit with c to 8\n{after}deposit d 2 thick")
+    .contains(": there's no level ground")
+}
+
+test "a fill that stands above the ground gives an erosion something to cut" {
+  text = "{dug}fill pit with b to 15\n"
+  expect rock("{text}erode to 15\ndeposit c 2 thick", 5, 5, 17) == "c"
+  expect refusal("{text}erode to 15.01\ndeposit c 2 thick").starts_with("5: there's no level")
+}
+
+test "a deposit may lie below a fill's top, but not below an earlier deposit's" {
+  expect refusal("{dug}fill pit with b to 8\ndeposit c to 6") == "accepted"
+  text = "{dug}deposit b to 5\nfill pit with c to 8\n"
+  expect refusal("{text}deposit d to 5.01") == "accepted"
+  expect refusal("{text}deposit d to 5")
+    == "5: this lays no rock, since the ground is already filled up to 5.00"
+}
+
 test "a mistyped line is refused with its number" {
   (line, message) = each(
-    ("fold 3", `expected deposit, erode, tilt, fault or dig, but found "fold"`),
+    ("fold 3", `expected deposit, erode, tilt, fault, dig or fill, but found "fold"`),
     ("deposit empty to 20", `expected a rock's name, but found "empty"`),
     ("deposit b 2", `expected "thick", but found the end of the line`),
     ("deposit b 0 thick", "a thickness or a slip has to be more than 0"),
@@ -237,11 +295,12 @@ const every_statement = """
   erode dip 3 toward S through 7 8 9
   erode to 5
   dig pit to 1 wall 45 around 0 0 9 0 0 9
+  fill pit with c to 4
   """
 
 test "a line with a word missing, or one too many, is refused" {
   lines = every_statement.lines()
-  index = each(0..7)
+  index = each(0..8)
   before = lines[..index].map(line => "{line}\n").join("")
   words = lines[index].words().list()
   for position in 0..words.size {
@@ -255,11 +314,12 @@ test "a line with a word missing, or one too many, is refused" {
 
 test "a word with a stray letter is refused, unless it's a name" {
   lines = every_statement.lines()
-  index = each(0..7)
+  index = each(0..8)
   before = lines[..index].map(line => "{line}\n").join("")
   words = lines[index].words().map(word => Text(word))
   for position, word in words {
     if words[0] is "deposit" | "dig" and position == 1 { continue }
+    if words[0] == "fill" and position == 3 { continue }
     for mistyped in ["{word}q", "q{word}"] {
       var changed = copy words
       changed[position] = mistyped
@@ -270,7 +330,7 @@ test "a word with a stray letter is refused, unless it's a name" {
 
 test "no letter can go anywhere in any number" {
   lines = every_statement.lines()
-  index = each(0..7)
+  index = each(0..8)
   before = lines[..index].map(line => "{line}\n").join("")
   for mistyped in with_a_letter_in_a_number(lines[index]) {
     expect refusal(before + mistyped).starts_with("{index + 1}: ")
