@@ -485,6 +485,159 @@ test "volumes needs a dig, a top above every floor and a whole cell" with scenar
   })
 }
 
+test "a fill leaves the other pits open" with scenarios {
+  history = """
+    deposit limestone to 4
+    dig a to 1 wall 90 around 1 0  3 0  3 9  1 9
+    dig b to 1 wall 90 around 6 0  9 0  9 9  6 9
+    fill a with spoil to 3
+    """
+  expected = """
+    From (0.00, 4.00) to (10.00, 4.00)
+    Columns are 1 m apart, and rows 1 m
+
+    4.00 |#   ##    #
+    3.00 |#===##    #
+    2.00 |#===##    #
+    1.00 |###########
+    0.00 |###########
+          +---------+
+          0         10
+
+      = spoil
+      # limestone
+    """
+  with_tool(() => {
+    write_file("pit", history)
+    expect run_command("section pit --from 0 4 --to 10 4 --top 4 --bottom 0 --columns 11 --rows 5")
+      == CommandResult { stdout: "{expected}\n" }
+  })
+}
+
+test "a fill follows sloping walls, and later deposits go around and over it" with scenarios {
+  history = """
+    deposit mudstone to 36
+    deposit limestone 18 thick
+    deposit gravel 2.5 thick
+    dig pit to 40 wall 45 around 0 0  20 0  20 20  0 20
+    fill pit with spoil to 48
+    deposit silt to 46
+    deposit soil 3 thick
+    """
+  expected = """
+     from     to  thickness  top z  rock
+     0.00  11.00      11.00  60.00  empty
+    11.00  12.00       1.00  49.00  soil
+    12.00  15.01       3.01  48.00  spoil
+    15.01  24.00       8.99  44.99  limestone
+    24.00  30.00       6.00  36.00  mudstone
+    """
+  with_tool(() => {
+    write_file("pit", history)
+    expect run_command("borehole pit 23 24 60 30") == CommandResult { stdout: "{expected}\n" }
+  })
+}
+
+test "trace names the fill that laid the rock, after a fault has moved it" with scenarios {
+  history = """
+    deposit limestone to 50
+    dig old to 40 wall 90 around 0 0 9 0 0 9
+    fill old with spoil to 45
+    fault normal 8 dip 90 toward E through 1 0 0
+    """
+  expected = """
+    line  undone                                           x     y      z
+          (today)                                       2.00  2.00  35.00
+       4  fault normal 8 dip 90 toward E through 1 0 0  2.00  2.00  43.00
+    spoil, from line 3: fill old with spoil to 45
+    """
+  with_tool(() => {
+    write_file("pit", history)
+    expect run_command("trace pit 2 2 35") == CommandResult { stdout: "{expected}\n" }
+  })
+}
+
+const two_pits = """
+  dig old to 40 wall 90 around 0 0  10 0  10 10  0 10
+  dig new to 44 wall 90 around 20 0  30 0  30 10  20 10
+  """
+
+test "volumes charges spoil only to the dig that goes through the fill" with scenarios {
+  later = """
+    fill old with spoil to 48
+    dig deeper to 38 wall 90 around 20 0  30 0  30 10  20 10
+    dig rework to 39 wall 90 around 0 0  4 0  4 5  0 5
+    dig strip to 54 wall 10 around 100 0  110 0  110 10  100 10
+    """
+  expected = """
+    dig     rock       cubic metres
+    old     gravel           250.00
+    old     limestone       1400.00
+    old     (total)         1650.00
+    new     gravel           250.00
+    new     limestone       1000.00
+    new     (total)         1250.00
+    deeper  limestone        600.00
+    deeper  (total)          600.00
+    rework  spoil            160.00
+    rework  limestone         20.00
+    rework  (total)          180.00
+    strip   gravel          1491.32
+    strip   (total)         1491.32
+    (all)   spoil            160.00
+    (all)   gravel          1991.32
+    (all)   limestone       3020.00
+    (all)   (total)         5171.32
+    """
+  with_tool(() => {
+    write_file("pit", "{beds}{two_pits}\n{later}")
+    expect run_command("volumes pit --top 56.5") == CommandResult { stdout: "{expected}\n" }
+  })
+}
+
+test "check knows a fill's rock, and an older core doesn't see it" with scenarios {
+  cores = """
+    core BH1 at 5 5 48
+      0 8 spoil
+      8 10 limestone
+    core BH2 at 25 5 48
+      0 4 spoil
+      4 10 limestone
+    core BH3 at 5 5 48 before new
+      0 8 empty
+      8 10 limestone
+    """
+  expected = """
+    core  from    to  drilled  predicted
+    BH2   0.00  4.00  spoil    empty
+
+    1 disagreement, over 4.00 m of the 30.00 m logged in 3 cores.
+    """
+  with_tool(() => {
+    write_file("pit", "{beds}{two_pits}\nfill old with spoil to 48")
+    write_file("cores", cores)
+    expect run_command("check pit cores") == CommandResult { exit_code: 1, stdout: "{expected}\n" }
+  })
+}
+
+test "a fill that can't be made is refused with its line's number" with scenarios {
+  (lines, message) = each(
+    ("fill old with spoil to 48\n{two_pits}", "pit:4: there's no earlier dig named old"),
+    (
+      "{two_pits}\nfill new with spoil to 44",
+      "pit:6: this lays no rock, since the floor of new is at 44.00",
+    ),
+    (
+      "{two_pits}\nfault normal 2 dip 60 toward W through 100 0 50\nfill old with spoil to 48",
+      "pit:7: old was dug before the tilt or fault on line 6, so it can't be filled",
+    ),
+  )
+  with_tool(() => {
+    write_file("pit", beds + lines)
+    expect run_command("at pit 5 5 45") == refused(message)
+  })
+}
+
 const example_pit: [u8] = embed "../examples/pit.history"
 const example_pit_cores: [u8] = embed "../examples/pit.cores"
 
