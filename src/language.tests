@@ -1,7 +1,9 @@
 import tasks
 import vectors { vec3 }
 import ./history { rock_at }
-import ./model { Amount, Life, Small, Spot, Step, content_at, history_text, run_forward }
+import ./model {
+  Amount, Cut, Grain, Life, Rock, Small, Spot, Step, content_at, history_text, run_forward,
+}
 import ./typos { with_a_letter_in_a_number }
 
 fn rock(text: Str, x: Metres, y: Metres, z: Metres) -> Text {
@@ -76,11 +78,13 @@ test "an erosion that's above all the rock makes no difference to the next bed" 
   steps: List<Step>,
   thickness: Amount,
 ) {
-  // A tilt would raise rock to every height. No other step adds more than 6 m.
+  // A tilt would raise rock to every height. No other step adds more than 6 m, though a fill adds
+  // it to a floor that may be 12 m up in the air.
   untilted = steps.filter(step => step is not :tilt(_, _))
+  start = if untilted.any(step => step is :fill(_, _, _)) { 12 } else { 0 }
   before = history_text(untilted)
   cover = "deposit cover {thickness} thick"
-  expect newest_event("{before}erode to {6 * untilted.size}\n{cover}")
+  expect newest_event("{before}erode to {start + 6 * untilted.size}\n{cover}")
     == newest_event("{before}{cover}")
 }
 
@@ -356,5 +360,30 @@ test "tracing backward finds what running the history forward put there" (
     Life { path, content, .. } = run_forward(steps, start.grain())
     grain = path[steps.size]
     expect (rock_at(events, vec3(grain.x, grain.y, grain.z)) else "empty") == content
+  }
+}
+
+type FewSteps = List<Step> where it.size <= 6
+
+// A random point seldom meets a fill, so this follows every whole metre in and around one.
+test "the ground in and around a fill is what running the history forward put there" (
+  earlier: FewSteps,
+  cut: Cut,
+  between: FewSteps,
+  fill: (Rock, Amount, u8),
+  later: FewSteps,
+) {
+  // Nothing moves until after the fill, so the grains start where the pit will be.
+  still = (earlier + [:dig(cut)] + between).filter(step => not step.moves())
+  steps = still + [:fill(fill.0, fill.1, fill.2)] + later
+  events = read_history(history_text(steps)).events
+  for x in cut.centre.x - 7..=cut.centre.x + 7 {
+    for y in cut.centre.y - 7..=cut.centre.y + 7 {
+      for z in cut.centre.z - 1..=cut.centre.z + 7 {
+        Life { path, content, .. } = run_forward(steps, Grain { x: F64(x), y: F64(y), z: F64(z) })
+        grain = path[steps.size]
+        expect (rock_at(events, vec3(grain.x, grain.y, grain.z)) else "empty") == content
+      }
+    }
   }
 }

@@ -35,6 +35,27 @@ pub type Step =
   | tilt(Surface, is_overturned: Bool)
   | fault(Slide, Amount, Surface)
   | dig(Cut)
+  | fill(Rock, depth: Amount, choice: u8)
+
+pub fn Step.moves(self) -> Bool { self is :tilt(_, _) | :fault(_, _, _) }
+
+// Returns the index of the dig that the step at `index` fills, which is one of those since the last
+// tilt or fault. If there's none, that step is a plain deposit.
+fn filled_dig(steps: [Step], index: Int) -> Int? {
+  :fill(_, _, choice) = steps[index] else return none
+  var digs = List<Int>()
+  for earlier, step in reverse steps[..index] {
+    if step.moves() { break }
+    if step is :dig(_) { digs.push(earlier) }
+  }
+
+  if digs.is_empty() { none } else { digs[Int(choice) % digs.size] }
+}
+
+fn cut_at(steps: [Step], index: Int) -> Cut {
+  :dig(cut) = steps[index] else panic("the step is a dig")
+  cut
+}
 
 pub fn Spot.place(self) -> Place { Place { x: Metres(@x), y: Metres(@y), z: Metres(@z) } }
 
@@ -52,12 +73,14 @@ pub fn Site.place(self) -> Place {
 // The first deposit is always granite, up to this level.
 const basement_top = -4
 
-// Each deposit's top is above that of a deposit or a level erosion just before it.
+// Each deposit's top is above that of a deposit or a level erosion just before it, whatever fills
+// come between.
 fn deposit_top(steps: [Step], index: Int) -> Int {
   var top = basement_top
-  for step in steps[..=index] {
+  for earlier, step in steps[..=index] {
     match step {
       :deposit(_, rise) => top += rise
+      :fill(_, rise, _) => if filled_dig(steps, earlier) is none { top += rise }
       :erode(z) => top = min(top, z)
       else => top = basement_top
     }
@@ -88,6 +111,10 @@ pub fn history_text(steps: [Step]) -> Text {
       :dig(cut) => {
         corners = List.filled_by(8, arm => "{cut.corner(arm).0} {cut.corner(arm).1}").join(" ")
         "dig cut{index} to {cut.centre.z} wall {cut.wall} around {corners}\n"
+      }
+      :fill(rock, depth, _) => match filled_dig(steps, index) {
+        some(dig) => "fill cut{dig} with {rock.name} to {cut_at(steps, dig).centre.z + depth}\n"
+        none => "deposit {rock.name} to {deposit_top(steps, index)}\n"
       }
     }
   }
@@ -162,14 +189,24 @@ fn is_eroded(grain: Grain, step: Step) -> Bool {
     :erode(z) => grain.z > F64(z) + 1e-6
     :bevel(plane) => plane.is_under(grain)
     :dig(cut) => cut.empties(grain)
-    :deposit(_, _) | :tilt(_, _) | :fault(_, _, _) => false
+    :deposit(_, _) | :fill(_, _, _) | :tilt(_, _) | :fault(_, _, _) => false
   }
+}
+
+// Returns true if the deposit or the fill at `index` reaches a grain.
+fn is_covered(grain: Grain, steps: [Step], index: Int) -> Bool {
+  if steps[index] is :fill(_, depth, _) and filled_dig(steps, index) is some(dig) {
+    cut = cut_at(steps, dig)
+    return cut.empties(grain) and grain.z <= F64(cut.centre.z + depth) + 1e-6
+  }
+
+  grain.z <= F64(deposit_top(steps, index)) + 1e-6
 }
 
 // Returns where a step leaves a grain. With a `sign` of -1, the step is taken in reverse.
 fn carried(grain: Grain, step: Step, sign: Int = 1) -> Grain {
   match step {
-    :deposit(_, _) | :erode(_) | :bevel(_) | :dig(_) => grain
+    :deposit(_, _) | :erode(_) | :bevel(_) | :dig(_) | :fill(_, _, _) => grain
     :tilt(hinge, is_overturned) => {
       angle = sign * tilt_angle(hinge, is_overturned)
       was = hinge.offset_of(grain)
@@ -213,10 +250,8 @@ pub fn run_forward(steps: [Step], start: Grain) -> Life {
       life = Life { ..life, content: "empty", cause: line }
     }
 
-    if step is :deposit(rock, _) and life.content == "empty" {
-      if grain.z <= F64(deposit_top(steps, index)) + 1e-6 {
-        life = Life { ..life, content: rock.name, cause: line }
-      }
+    if step is :deposit(rock, _) | :fill(rock, _, _) and life.content == "empty" {
+      if is_covered(grain, steps, index) { life = Life { ..life, content: rock.name, cause: line } }
     }
 
     grain = carried(grain, step)

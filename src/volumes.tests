@@ -30,8 +30,25 @@ test "backfill counts like any rock, and the rocks are in the order of a section
   ]
 }
 
+test "a fill's rock takes its place in the rows from the fill's line" {
+  history = """
+    deposit shale to 2
+    dig first to 1 {square}
+    fill first with spoil to 3
+    deposit gravel to 4
+    dig second to 0 {square}
+    """
+  expect measured(history, top: 5)[2..6] == [
+    "second gravel 100.00",
+    "second spoil 200.00",
+    "second shale 100.00",
+    "second (total) 400.00",
+  ]
+}
+
 test "a dig is measured on the ground as it lay, whatever happened later" {
-  later = each("tilt 30 toward E about 0 0 0", "erode to -9", "deposit b to 9")
+  later =
+    each("tilt 30 toward E about 0 0 0", "erode to -9", "deposit b to 9", "fill pit with b to 9")
   expect measured("deposit a to 2\ndig pit to 1 {square}\n{later}", top: 5)
     == ["pit a 100.00", "pit (total) 100.00"]
 }
@@ -125,7 +142,7 @@ test "the volumes are what holes show just before each dig and not just after it
 
   var key = List<Text>()
   for event in events {
-    if event is :deposit(rock, _) and not key.has(rock) { key.insert(0, rock) }
+    if event is :deposit(rock, _) | :fill(rock, _, _) and not key.has(rock) { key.insert(0, rock) }
   }
 
   var rows = List<Text>(), all = List<Text>(), warnings = List<Text>()
