@@ -30,7 +30,7 @@ pub type MapPoint = Vec2<F64>
 
 // `south_west` and `north_east` are the corners of the smallest box that holds the outline.
 pub type Outline {
-  corners: List<MapPoint>,
+  corners: Frozen<List<MapPoint>>,  // shared by a dig and all its fills
   pub readonly south_west: MapPoint,
   pub readonly north_east: MapPoint,
 } where corners.size >= 3
@@ -44,7 +44,7 @@ pub fn Outline.new(corners: [Corner]) -> Outline {
     north_east = north_east.max(point)
   }
 
-  Outline { corners: points, south_west, north_east }
+  Outline { corners: Frozen.of(points), south_west, north_east }
 }
 
 // This works in whole centimetres, so no rounding decides whether an outline is refused.

@@ -71,3 +71,18 @@ awk 'BEGIN {
 }' > saw
 "$PROGRAM" volumes saw --top 1 > out
 expect_last_line "saw  (total)         1000.00"
+
+# That pit is filled 20,000 times, a centimetre at a time.
+awk 'BEGIN { for (tip = 1; tip <= 20000; tip++) print "fill saw with tip" tip, "to", tip / 100 }' |
+  cat saw - > tipped
+"$PROGRAM" trace tipped 25 10 150 > out
+expect_last_line "tip15000, from line 15002: fill saw with tip15000 to 150"
+
+# Every other one of the thirty cuts is filled, and then they're all dug out again.
+awk 'BEGIN {
+  for (cut = 1; cut <= 30; cut += 2) print "fill cut" cut, "with spoil to 5"
+  print "dig again to 0 wall 90 around",
+    "99999010 -99999000  99999320 -99999000  99999320 -99998900  99999010 -99998900"
+}' | cat cuts - > refilled
+"$PROGRAM" volumes refilled --top 31 > out
+expect_last_line "(all)  (total)      1080000.00"
