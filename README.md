@@ -1,9 +1,9 @@
 # quarry
 
-Keeps your idea of the ground as a short history of deposits, tilts, faults, erosion and digs. To
-find the rock at a point, it undoes the events from newest to oldest. From that it draws cross
-sections, predicts boreholes, lists disagreements with the cores that you drilled, and measures how
-much of each rock a dig takes.
+Keeps your idea of the ground as a short history of deposits, tilts, faults, erosion, digs and
+fills. To find the rock at a point, it undoes the events from newest to oldest. From that it draws
+cross sections, predicts boreholes, lists disagreements with the cores that you drilled, and
+measures how much of each rock a dig takes.
 
 To build it, run `stet build`. That writes tmp/main, which the examples below call `quarry`.
 
@@ -30,6 +30,7 @@ Write one event on each line, oldest first. A `#` starts a comment. This is exam
 | `erode to Z` | Takes away everything above that elevation. |
 | `erode dip ANGLE toward BEARING through X Y Z` | Takes away everything above a sloping plane. |
 | `dig NAME to Z wall ANGLE around X Y  X Y  X Y ...` | Digs a pit, with a level floor at that elevation inside the corners. Its walls lean outward at ANGLE from the horizontal, from 10 to 90. They curve round the corners, and rise without end. |
+| `fill NAME with ROCK to Z` | Backfills that dig alone: every empty place inside its walls, from its floor up to that elevation. |
 
 X runs east, Y runs north and Z is the elevation, as the ground lay when the event happened. Lengths
 are in metres and angles in degrees, with at most two decimals. A bearing is clockwise from north,
@@ -37,19 +38,28 @@ or one of the 16 compass points. A rock's name is one word.
 
 **Boundaries.** A point on a bed's top belongs to that bed, a point on an erosion surface isn't
 eroded, and a point on a fault belongs to the side that didn't slide. A point on a dig's floor
-stays, but a point on its wall goes, so cuts that share a wall leave no film between them. "On"
-means within a micrometre.
+stays, but a point on its wall goes, so cuts that share a wall leave no film between them. A point
+on a fill's wall or top gets its rock, and one on its floor doesn't. "On" means within a micrometre.
 
 **Digs.** examples/pit.history is the same ground, with these lines at the end:
 
     dig strip to 64 wall 35 around 10 -10  90 -10  90 50  50 50  50 35  10 35
     dig bench to 30 wall 75 around 25 5  75 5  75 25  25 25
-    deposit spoil to 34
+    fill bench with spoil to 34
 
 Each dig has its own one-word name. Its outline has three or more corners, and may run either way
 round and be concave, but can't repeat a corner, or cross or touch itself. Later tilts and faults
-carry the hollow along, and later deposits fill it. So write backfill as `deposit ROCK to Z`, which
-like any deposit also fills the other empty places up to Z.
+carry the hollow along, and later deposits fill it, as they do every other empty place.
+
+**Fills.** To backfill one pit and leave the others open, write a `fill`. Nothing spills or settles.
+The walls bound a fill even where they stand in the air, or in another pit, and so does the floor.
+So a fill can stand above the ground, or hang over a deeper cut. Like any bed, it never replaces
+rock that's already there, so a second fill lies on top of the first.
+
+The dig has to be on an earlier line, with no tilt or fault since, and Z has to be above its floor.
+A deposit straight after a fill needs `to Z` and not `T thick`, and may lie below the fill's top.
+Later events move and cut backfill like any rock, and its name counts as deposited on the fill's
+line.
 
 ## Asking about it
 `at` names the rock at X Y Z, or prints `empty`. `trace` shows how it got there.
@@ -182,11 +192,14 @@ Proved, for every history:
   their own, the ground is what the newer ones would have made alone.
 - A deposit never replaces rock, and erosion never adds or changes any.
 - A dig takes all the rock within its walls, and changes nothing else.
+- A fill lays its rock in every empty place within its walls, from its floor up to its top. It never
+  replaces rock, and changes nothing outside its walls, on or below its floor, or above its top.
+  That those are the walls and the floor of the dig that it names is only tested.
 - A predicted borehole's intervals cover its whole depth without gaps or overlaps. At every whole
   centimetre, it has the rock of the point that's that far straight below the collar.
 - A trace undoes the events one at a time, each from where the last one left the point. It stops at
-  the deposit that made the point's rock. For an empty point, it stops at the erosion or the dig
-  that last took rock from it, or goes all the way back if it never held any.
+  the deposit or the fill that made the point's rock. For an empty point, it stops at the erosion or
+  the dig that last took rock from it, or goes all the way back if it never held any.
 - A section's points are evenly spaced, each coordinate to the nearest centimetre.
 - A core's log is in order of depth, with no overlaps.
 - With no tolerance, `check` finds every logged centimetre that differs from the history, and no
@@ -211,7 +224,7 @@ The proofs are about calls that finish, and they stop at these places. The rest 
 - **What goes in.** The proofs begin with the events and cores that were read. That those are what
   the files say, and that a mistyped line is refused, is tested, as is the command line. So the
   level that a thickness is measured from is only tested, by examples and on random histories. So
-  are which outlines are refused, and that an older core gets the dig that it names.
+  are which outlines and fills are refused, and that an older core gets the dig that it names.
 - **What comes out.** The proofs end before anything is printed. What `at`, `trace`, `borehole`,
   `section` and `check` print is compared with the model on random histories. That includes which
   lines of a trace give a position, a section's symbols and key, and the counts and the logged

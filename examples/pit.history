@@ -11,4 +11,4 @@ deposit gravel 9 thick
 erode dip 2 toward E through 0 0 78
 dig strip to 64 wall 35 around 10 -10  90 -10  90 50  50 50  50 35  10 35
 dig bench to 30 wall 75 around 25 5  75 5  75 25  25 25
-deposit spoil to 34
+fill bench with spoil to 34

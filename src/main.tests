@@ -657,6 +657,14 @@ test "the example pit agrees with its cores, and has the volumes in README.md" w
   })
 }
 
+test "the example pit's backfill is a fill" with scenarios {
+  with_tool(() => {
+    write_file("pit", example_pit)
+    expect run_command("trace pit 40 20 34").stdout
+      .ends_with("spoil, from line 14: fill bench with spoil to 34\n")
+  })
+}
+
 test "a reader that goes away ends the tool with 141" with scenarios {
   with_tool(() => {
     process = start_command("section history --from 0 0 --to 300 0 --top 80 --bottom 0")
