@@ -161,10 +161,9 @@ pub proof fn fills_leave_no_hollow(
   pit: Pit,
   point: Point,
 ) {
-  claim if rock_at(events, point) is none
-      and pit.holds(point)
-      and not is_higher(point.z, F64(top)) {
-    rock_at(events + [:fill(rock, top, pit)], point) == some(rock)
+  spec is_inside = pit.holds(point) and not is_higher(point.z, F64(top))
+  claim if is_inside and bed_after(events, point) is none {
+    bed_after(events + [:fill(rock, top, pit)], point) == some(events.size)
   }
 }
 
