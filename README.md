@@ -191,12 +191,11 @@ Proved, for every history:
 - An event never moves or cuts rock that formed after it. Wherever the older events left no rock of
   their own, the ground is what the newer ones would have made alone.
 - A deposit never replaces rock, and erosion never adds or changes any.
-- A dig takes all the rock within its walls, and changes nothing else.
+- A dig takes all the rock within its walls and above its floor, and changes nothing else.
 - A fill lays its rock in every empty place within its walls, from its floor up to its top. It never
   replaces rock, and changes nothing outside its walls, on or below its floor, or above its top.
-  That those are the walls and the floor of the dig that it names is only tested.
 - A predicted borehole's intervals cover its whole depth without gaps or overlaps. At every whole
-  centimetre, it has the rock of the point that's that far straight below the collar.
+  centimetre of depth, it shows the rock that's at that point.
 - A trace undoes the events one at a time, each from where the last one left the point. It stops at
   the deposit or the fill that made the point's rock. For an empty point, it stops at the erosion or
   the dig that last took rock from it, or goes all the way back if it never held any.
@@ -209,22 +208,28 @@ Proved, for every history:
   are none.
 - In each hole that `volumes` reads, it counts just the centimetres of each rock that are there
   before the dig and not after it, from the top to the floor. A dig's volume of a rock is the sum
-  over its holes, times a square's area, and its total is the exact sum of its rows. It finds rock
-  above the top just when the dig takes some a centimetre above one of the grid's centres.
-- `volumes` measures every dig, oldest first. It refuses a history that was read just when there's
-  no dig, or the top isn't above every floor.
+  over its holes, times a square's area, and its total is the exact sum of its rows.
+- `volumes` finds that a dig takes rock above the top just when, at one of its holes, the dig takes
+  rock a centimetre above the top. It looks no higher, so having no warning doesn't show that the
+  top is high enough. A sloping wall can be in the air there, and still cut a hill or a face above.
+- `volumes` measures every dig, oldest first. It refuses a valid history only if there's no dig, or
+  the top isn't above every floor, and it always refuses those.
 
-The proofs are about calls that finish, and they stop at these places. The rest is only tested.
+The proofs don't show that a command finishes, or how soon. They also stop at these places, and the
+rest is only tested.
 - **The geometry.** The proofs take as given how a place becomes floating-point numbers, which side
   of a plane or of a dig's wall it's on, and where a tilt or a fault moves it. So the micrometre at
   a boundary is only tested, from both sides and across the whole map. The geometry is compared with
   cases worked by hand, and with a separate model that runs random histories forward.
 - **Which holes `volumes` reads.** They're proved to be at the squares' centres, each once. That
   they include every centre which the dig reaches is only tested, against holes over a wider area.
-- **What goes in.** The proofs begin with the events and cores that were read. That those are what
-  the files say, and that a mistyped line is refused, is tested, as is the command line. So the
-  level that a thickness is measured from is only tested, by examples and on random histories. So
-  are which outlines and fills are refused, and that an older core gets the dig that it names.
+- **What goes in.** Reading the files and the command line is only tested. That includes refusing a
+  mistyped line, a bad outline or a bad fill, and giving a fill or an older core the dig that it
+  names.
+- **Where `T thick` is measured from.** The proofs take each bed's top as given. Working it out from
+  a thickness is only tested, by examples and on random histories. So they don't stop one event from
+  changing a later bed's top. A fill that stands above the ground can do that across the whole map,
+  if an `erode to` cuts only the fill and the next bed is measured from there.
 - **What comes out.** The proofs end before anything is printed. What `at`, `trace`, `borehole`,
   `section` and `check` print is compared with the model on random histories. That includes which
   lines of a trace give a position, a section's symbols and key, and the counts and the logged
