@@ -58,3 +58,63 @@ Each of these is what a ticket or NOTES.md says, but could hurt.
    `--top 760`, I stopped it after two minutes, and it had printed nothing.
 6. **A narrow dig can be far out even at the finest cell.** A trench 0.8 by 100 m and 5 m deep, from
    x = 0.6 to 1.4, holds 400 m³. It lies between the centres, so `volumes` gives 0.00.
+
+## 2027-01-07, second review, at a4a6f00
+I found no wrong answer and no panic. `volumes` also takes minutes on a history of just six digs.
+The code hasn't changed since the review above, so its bug and its questions are still open.
+
+**Tried.**
+- 1,000 random histories with no fill, half of them with no dig either, gave the same output and
+  exit codes as the builds from before those tickets.
+- 2,000 random histories gave the same sections and volumes, or were refused alike, when they were
+  moved to map-grid coordinates and turned by quarter turns, with their outlines reversed.
+- 10,000 small outlines, some at the edge of the range, were accepted or refused just as a separate
+  exact test said.
+- 10,000 damaged copies of the example files, with a word lost, added or changed, or shuffled or cut
+  short, caused no panic. Each refusal gave a line number.
+- By hand: odd numbers and repeated or incomplete options on the command line, links, odd file
+  names, closed streams, one core against four, a borehole fed back to `check`, and surveyed
+  outlines of up to 20,000 corners.
+
+### Bug: `volumes` takes minutes on a pit of six benches
+This is like the bug above, but needs no fills and few digs, so try it too after mending that one.
+Add six surveyed benches, 400 by 300 m at the top, to a copy of examples/quarry.history:
+
+    awk 'BEGIN { for (b = 0; b < 6; b++) {
+      printf "dig b%d to %d wall 70 around", b, 60 - 10*b
+      for (i = 0; i < 200; i++)
+        printf " %.2f %.2f", (200 - 12*b) * cos(6.283185*i/200), (150 - 12*b) * sin(6.283185*i/200)
+      print "" } }' >> copy.history
+    quarry volumes copy.history --top 86
+
+- **Right:** the table within seconds. Each of these digs takes 2 to 4 s when it's the only one in
+  the history, and that's 18 s for all six, over the same holes.
+- **Seen:** the table after 128 s on four cores (511 s of processor time), with nothing printed until
+  then. `--cell 5` takes 5 s, and is less exact.
+- Plain rectangles are slow too in a large quarry. Six benches of 15 m, from
+  `dig b0 to 60 wall 70 around 0 0  1000 0  1000 600  0 600` down to -15, each set in by 15 m, take
+  169 s with `--top 79`.
+
+### For the owner to decide
+Each of these is what a ticket, README.md or NOTES.md says, but could hurt.
+
+1. **With a tolerance, a core that's wrong from top to bottom can pass.** A gap of one centimetre
+   breaks a stretch. Log 20 m of limestone as oolite in samples written `0 0.49`, `0.5 0.99` and so
+   on, and `--tolerance 0.5` gives "No disagreements" and exits with 0. It does add that it left
+   out 40, but not that they're all 19.60 m of the log.
+2. **A wall that runs through the squares' centres makes a volume too large,** since a point on a
+   wall is dug on every side. A pit `to 40 wall 90 around 5 5  105 5  105 25  5 25`, in ground up to
+   50, holds 20,000 m³, and `--cell 10` gives 33,000. At the finest cell, a square from 0.5 to 10.5
+   that's as deep holds 1,000 m³, and gives 1,210.
+3. **A digit lost from a corner can be accepted.** `451230` for `4512300`, in
+   `around 512300 451230  512400 4512300  512400 4512400  512300 4512400`, digs a spike 4,000 km
+   long. `volumes` had printed nothing when I stopped it after 30 s.
+4. **Filling an upper bench leaves a cave under it.** Dig `upper` to 40 and `lower` to 30 inside it,
+   and write `fill upper with spoil to 50`. A hole then shows 10 m of spoil over 10 m of nothing,
+   with no warning.
+5. **An exact log of overturned beds fails `check`,** by a centimetre at each contact, and exits
+   with 1 unless she gives `--tolerance 0.01`.
+6. **A `#` inside a logged rock's name cuts it short silently.** `0 6 seam#2` agrees with a history
+   that has `seam` there.
+7. **A surveyed outline makes `trace` hard to read.** One dig of 40 corners in map-grid coordinates
+   makes the table 902 columns wide, with x, y and z at the far end.
