@@ -382,6 +382,54 @@ test "check says how many disagreements the tolerance left out" with scenarios {
   })
 }
 
+const limestone_on_oolite = "deposit oolite to 20\ndeposit limestone to 50\n"
+
+test "a core that's wrong throughout fails, though each sample is within the tolerance"
+    with scenarios {
+  samples = List.filled_by(40, index => {
+    "{Metres.units(50 * index)} {Metres.units(50 * index + 49)} oolite"
+  })
+
+  with_tool(() => {
+    write_file("pit", limestone_on_oolite)
+    write_file("cores", "core BH1 at 0 0 50\n{samples.join("\n")}")
+    result = run_command("check pit cores --tolerance 0.5")
+    expect result.exit_code == 1
+    expect unpadded_lines(result.stdout)[1..]
+      == samples.map(sample => "BH1 {sample} limestone")
+        + [Text(""), Text("40 disagreements, over 19.60 m of the 19.60 m logged in 1 core.")]
+  })
+}
+
+test "lost core doesn't end a stretch or thicken it, and core that agrees ends it" with scenarios {
+  cores = """
+    core BH1 at 0 0 50
+      0 0.25 oolite
+      5 5.25 oolite
+    core BH2 at 10 0 50
+      0 0.25 oolite
+      5 5.26 empty
+    core BH3 at 20 0 50
+      0 0.4 oolite
+      1 1.01 limestone
+      2 2.4 oolite
+    """
+  expected = """
+    core  from    to  drilled  predicted
+    BH2   0.00  0.25  oolite   limestone
+    BH2   5.00  5.26  empty    limestone
+
+    2 disagreements, over 0.51 m of the 1.82 m logged in 3 cores.
+    That leaves out 4 within the tolerance of 0.50 m.
+    """
+  with_tool(() => {
+    write_file("pit", limestone_on_oolite)
+    write_file("cores", cores)
+    expect run_command("check pit cores --tolerance 0.5")
+      == CommandResult { exit_code: 1, stdout: "{expected}\n" }
+  })
+}
+
 const two_benches = """
   dig first to 54 wall 70 around 0 0  20 0  20 20  0 20
   dig second to 44 wall 70 around 5 5  15 5  15 15  5 15
