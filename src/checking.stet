@@ -1,7 +1,7 @@
 // Checks all the cores, and writes the report.
 import unicode
 import ./borehole { Depth }
-import ./comparison { Disagreement, Finding, differs, examine, is_complete, is_fair_list }
+import ./comparison { Disagreement, Finding, examine, is_complete, is_fair_list, is_thick_stretch }
 import ./cores { Core }
 import ./geometry { Metres }
 import ./history { Event, rock_names }
@@ -33,9 +33,9 @@ pub fn check(events: [Event], cores: [Core], tolerance: Depth) -> Verdict {
 
   // The check passes just when no core differs from the history for more than the tolerance.
   claim result.agrees == every core in cores {
-    every top: Metres {
-      every bottom: Metres {
-        if bottom - top > tolerance { not differs(core.ground(events), core, top, bottom) }
+    every top: Depth {
+      every bottom: Depth {
+        not is_thick_stretch(core.ground(events), core, top, bottom, tolerance)
       }
     }
   }

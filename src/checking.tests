@@ -34,12 +34,12 @@ fn extent(run: [Sample]) -> Text {
   "{Metres.units(run[0].depth)} {Metres.units(run[run.size - 1].depth + 1)}"
 }
 
-// Returns how many centimetres the disagreement at `depth` goes on for, both up and down.
-fn stretch_at(wrong: Set<Int>, depth: Int) -> Int {
-  var above = depth, below = depth
-  while wrong.has(above) { above -= 1 }
-  while wrong.has(below) { below += 1 }
-  below - above - 1
+// Returns how many centimetres disagree at `depth` and around it, before one agrees on either side.
+fn stretch_at(samples: [Sample], depth: Int) -> Int {
+  agreeing = samples.filter(each => each.drilled == each.predicted).map(each => each.depth)
+  above = agreeing.filter(other => other <= depth).max() else -1
+  below = agreeing.filter(other => other >= depth).min() else Int.max_value()
+  samples.count(each => above < each.depth < below)
 }
 
 // Returns the index of the dig that a core is drilled before, or none if it's drilled today.
@@ -66,10 +66,9 @@ test "the report matches a model that looks at each centimetre of each core" (
       file += "{extent(run)} {run[0].drilled}\n"
     }
 
-    wrong = Set.of(samples.filter(each => each.drilled != each.predicted).map(each => each.depth))
     for run in samples.chunks_by(sample => (sample.piece, Text(sample.predicted))) {
-      if not wrong.has(run[0].depth) { continue }
-      if stretch_at(wrong, run[0].depth) > tolerance {
+      if run[0].drilled == run[0].predicted { continue }
+      if stretch_at(samples, run[0].depth) > tolerance {
         rows.push("BH{number} {extent(run)} {run[0].drilled} {run[0].predicted}")
         disagreeing += run.size
       } else {
@@ -105,4 +104,22 @@ test "the report matches a model that looks at each centimetre of each core" (
   text = report(verdict, events, cores, Metres.units(tolerance))
   expect text.lines().map(line => line.words().list().join(" ")) == expected
   expect verdict.agrees == rows.is_empty()
+}
+
+type Gap = Int where 0 <= it <= 100
+
+test "a core with nothing right in it passes only if it's all within the tolerance" (
+  first: Centimetres,
+  rest: List<(Gap, Centimetres)>,
+  tolerance: Tolerance,
+) {
+  var file = "core A at 0 0 0\n0 {Metres.units(first)} oolite\n", depth = first
+  for (gap, length) in rest {
+    file += "{Metres.units(depth + gap)} {Metres.units(depth + gap + length)} oolite\n"
+    depth += gap + length
+  }
+
+  events = read_history("deposit limestone to 0").events
+  expect check(events, read_cores(file, events), Metres.units(tolerance)).agrees
+    == (first + rest.sum(((_, length)) => length) <= tolerance)
 }

@@ -149,8 +149,29 @@ pub spec fn differs(events: [Event], core: Core, top: Metres, bottom: Metres) ->
   }
 }
 
-// The list has every stretch of the core that differs for more than the tolerance, once and in
-// order, with the right rocks. It has nothing else.
+// The core was logged at this depth, as something that isn't predicted.
+pub spec fn differs_at(events: [Event], core: Core, depth: Metres) -> Bool {
+  any logged in core.log {
+    logged.from <= depth < logged.to and logged.rock != rock_at_depth(events, core.collar, depth)
+  }
+}
+
+// From `top` down to `bottom`, all the core that was logged differs from the history, and there are
+// more centimetres of it than the tolerance. Lost core makes no difference to either.
+pub spec fn is_thick_stretch(
+  events: [Event],
+  core: Core,
+  top: Depth,
+  bottom: Depth,
+  tolerance: Depth,
+) -> Bool {
+  (every depth: Metres {
+    if top <= depth < bottom and core.is_logged_at(depth) { differs_at(events, core, depth) }
+  }) and core.centimetres_logged(top, bottom) > tolerance.units
+}
+
+// The list has the whole of every thick stretch, once and in order, with the right rocks. It has
+// nothing else.
 pub spec fn is_fair_list(
   list: [Disagreement],
   events: [Event],
@@ -161,23 +182,31 @@ pub spec fn is_fair_list(
     and (every found in list {
       any logged in core.log { is_real(found, events, core.collar, logged) }
     })
-    and (every top: Metres {
-      every bottom: Metres {
-        if bottom - top > tolerance and differs(events, core, top, bottom) {
-          spans(list, top, bottom)
+    and (every top: Depth {
+      every bottom: Depth {
+        if is_thick_stretch(events, core, top, bottom, tolerance) {
+          has_all_logged(list, core, top, bottom)
         }
       }
     })
     and every found in list {
-      any top: Metres {
-        any bottom: Metres {
+      any top: Depth {
+        any bottom: Depth {
           top <= found.from
             and found.to <= bottom
-            and bottom - top > tolerance
-            and differs(events, core, top, bottom)
+            and is_thick_stretch(events, core, top, bottom, tolerance)
         }
       }
     }
+}
+
+// All the core that was logged from `top` down to `bottom` is in the list's disagreements.
+pub spec fn has_all_logged(list: [Disagreement], core: Core, top: Metres, bottom: Metres) -> Bool {
+  every depth: Metres {
+    if top <= depth < bottom and core.is_logged_at(depth) {
+      any found in list { found.from <= depth < found.to }
+    }
+  }
 }
 
 // `tolerated` counts the disagreements that were left out.

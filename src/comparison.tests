@@ -42,11 +42,13 @@ test "the tolerance matches a model that looks at each centimetre" (
   for depth, sample in samples {
     if sample == :lost { continue }
     core.add(Logged { from: Metres.units(depth), to: Metres.units(depth + 1), rock: sample.name })
+    if sample == :b { continue }
 
     var top = depth, bottom = depth
-    while samples.get(top) is some(:a | :c) { top -= 1 }
-    while samples.get(bottom) is some(:a | :c) { bottom += 1 }
-    if bottom - top - 1 > tolerance { expected.push(Metres.units(depth)) }
+    while samples.get(top) is some(:a | :c | :lost) { top -= 1 }
+    while samples.get(bottom) is some(:a | :c | :lost) { bottom += 1 }
+    thickness = samples[top + 1..bottom].count(other => other != :lost)
+    if thickness > tolerance { expected.push(Metres.units(depth)) }
   }
 
   all = disagreements(read_history("deposit b to 0").events, core)

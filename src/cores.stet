@@ -1,6 +1,6 @@
 // Reads the logs of the cores that were drilled. README.md describes the format.
 import ./borehole { Depth }
-import ./geometry { Place }
+import ./geometry { Metres, Place }
 import ./history { Event, find_dig }
 import ./language { empty }
 import ./words { Line, Mistake, read_lines }
@@ -35,6 +35,15 @@ pub fn Core.ground(self, events: [Event]) -> [Event] {
 
 // Returns the depth that the log goes down to.
 pub fn Core.reached(self) -> Depth { @log.last()?.to else 0 }
+
+pub spec fn Core.is_logged_at(self, depth: Metres) -> Bool {
+  any logged in @log { logged.from <= depth < logged.to }
+}
+
+// Returns how many centimetres from `top` down to `bottom` weren't lost.
+pub spec fn Core.centimetres_logged(self, top: Metres, bottom: Metres) -> Int {
+  range_list(top.units, bottom.units).count(depth => @is_logged_at(Metres.units(depth)))
+}
 
 pub fn Core.add(edit self, take logged: Logged) {
   proved require @reached() <= logged.from
