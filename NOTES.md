@@ -15,7 +15,8 @@
 4. A predicted borehole covers its whole depth, with no gaps and no overlaps.
 5. A borehole or a section shows the same rock that I get by asking about each of its points.
 6. Every place where a core differs from the prediction is reported once, and no other place is. Only
-   a tolerance that I ask for leaves any out.
+   a tolerance that I ask for leaves any out, and never a stretch with more disagreeing core than
+   that, however the log is divided.
 7. A line that I mistyped is refused with its number, and never skipped or guessed at.
 8. A dig only takes rock away, only within its walls, and never rock that formed after it.
 9. Each volume is exactly the rock that holes at the squares' centres show just before the dig and

@@ -140,8 +140,9 @@ examples/pit.cores does. It's then checked against the ground as it lay just bef
 
     core BH1 at 40 20 72 before strip
 
-Every disagreement is listed, unless you give a `--tolerance`. That leaves out each unbroken stretch
-of disagreement that's no thicker than it.
+Every disagreement is listed, unless you give a `--tolerance`. That leaves out each stretch whose
+disagreeing lengths add up to no more than it. A stretch ends only at logged core that agrees, or at
+the core's end. Lost core neither ends it nor adds to its thickness.
 
     $ quarry check examples/quarry.history examples/quarry.cores --tolerance 0.1
     core   from     to  drilled  predicted
@@ -202,7 +203,8 @@ Proved, for every history:
 - A section's points are evenly spaced, each coordinate to the nearest centimetre.
 - A core's log is in order of depth, with no overlaps.
 - With no tolerance, `check` finds every logged centimetre that differs from the history, and no
-  other. With one, it finds the whole of each unbroken stretch that's thicker, and nothing else.
+  other. With one, it finds the whole of each stretch that has more disagreeing core than that,
+  however the log is divided, and nothing else.
 - Each core's disagreements name the right two rocks, run down the hole, and never repeat or
   overlap. Their total in metres is the sum of their lengths, and the check passes just when there
   are none.

@@ -5,6 +5,8 @@ import ./geometry { Metres, Place }
 import ./history { Event }
 import ./language { empty }
 
+part proofs/comparison
+
 pub data Disagreement { from: Metres, to: Metres, drilled: Text?, predicted: Text? }
 
 // All the way through the disagreement, the log has one rock and the history has the other.
@@ -64,89 +66,110 @@ pub fn disagreements(events: [Event], core: Core) -> List<Disagreement> {
   core.log.flat_map(logged => compare(events, core.collar, logged))
 }
 
-// Every depth from `top` down to `bottom` is in one of the list's disagreements.
-pub spec fn spans(list: [Disagreement], top: Metres, bottom: Metres) -> Bool {
+// All the core that was logged from `top` down to `bottom` is in the list's disagreements.
+pub spec fn has_all_logged(list: [Disagreement], core: Core, top: Metres, bottom: Metres) -> Bool {
   every depth: Metres {
-    if top <= depth < bottom {
+    if top <= depth < bottom and core.is_logged_at(depth) {
       any found in list { found.from <= depth < found.to }
     }
   }
 }
 
-spec fn is_in_thick_stretch(found: Disagreement, list: [Disagreement], tolerance: Depth) -> Bool {
-  any top: Metres {
-    any bottom: Metres {
-      top <= found.from
-        and found.to <= bottom
-        and bottom - top > tolerance
-        and spans(list, top, bottom)
+// The same as `is_thick_stretch`, given the list of all that differs.
+spec fn is_thick_in(
+  list: [Disagreement],
+  core: Core,
+  top: Depth,
+  bottom: Depth,
+  tolerance: Depth,
+) -> Bool {
+  has_all_logged(list, core, top, bottom) and core.centimetres_logged(top, bottom) > tolerance.units
+}
+
+spec fn is_in_thick_stretch(
+  found: Disagreement,
+  list: [Disagreement],
+  core: Core,
+  tolerance: Depth,
+) -> Bool {
+  any top: Depth {
+    any bottom: Depth {
+      top <= found.from and found.to <= bottom and is_thick_in(list, core, top, bottom, tolerance)
     }
   }
 }
 
-// Drops the disagreements that are no thicker than `tolerance`. Those that touch are measured
-// together, so that a thick stretch can't hide by being made of thin beds.
-pub fn beyond_tolerance(in_order: [Disagreement], tolerance: Depth) -> List<Disagreement> {
-  proved require is_in_order(in_order)
+spec fn is_within_log(list: [Disagreement], core: Core) -> Bool {
+  every found in list {
+    any logged in core.log { logged.from <= found.from and found.to <= logged.to }
+  }
+}
+
+// Drops the stretches whose disagreements add up to no more than `tolerance`. Only logged core that
+// agrees ends a stretch, so that a thick one can't hide by being made of thin beds or short
+// samples.
+pub fn beyond_tolerance(
+  in_order: [Disagreement],
+  core: Core,
+  tolerance: Depth,
+) -> List<Disagreement> {
+  proved require is_in_order(in_order), is_within_log(in_order, core)
 
   claim is_in_order(result)
   claim every found in result { in_order.has(found) }
 
-  // An unbroken stretch that's thicker than the tolerance is kept whole, and nothing else is.
-  claim every top: Metres {
-    every bottom: Metres {
-      if bottom - top > tolerance and spans(in_order, top, bottom) { spans(result, top, bottom) }
+  // A stretch that's thicker than the tolerance is kept whole, and nothing else is.
+  claim every top: Depth {
+    every bottom: Depth {
+      if is_thick_in(in_order, core, top, bottom, tolerance) {
+        has_all_logged(result, core, top, bottom)
+      }
     }
   }
 
-  claim every found in result { is_in_thick_stretch(found, in_order, tolerance) }
+  claim every found in result { is_in_thick_stretch(found, in_order, core, tolerance) }
   claim if tolerance == 0 { result == in_order }
 
-  var kept = List<Disagreement>(), start = 0
+  var kept = List<Disagreement>(), start = 0, thickness = Metres(0)
   for index, found in in_order {
-    invariant 0 <= start <= index
     invariant index < in_order.size or start == index
 
-    // The stretch that's being measured begins at `start`, after a gap, and is unbroken so far.
-    invariant start == 0 or start == in_order.size or in_order[start - 1].to < in_order[start].from
-    invariant start == index or spans(in_order, in_order[start].from, in_order[index].from)
+    // The stretch that's being measured begins at `start`, and nothing in it agrees so far.
+    invariant is_break(in_order, core, start)
+    invariant start == index
+      or has_all_logged(in_order, core, in_order[start].from, in_order[index].from)
+    invariant thickness.units
+      == if start == index {
+        0
+      } else {
+        core.centimetres_logged(in_order[start].from, in_order[index].from)
+      }
 
     // All that's above it has been settled.
     invariant every each in kept { in_order[..start].has(each) }
     invariant if tolerance == 0 { kept == in_order[..start] }
-    invariant every top: Metres {
-      every bottom: Metres {
-        if bottom - top > tolerance
-            and spans(in_order, top, bottom)
-            and start > 0
-            and top < in_order[start - 1].to {
-          spans(kept, top, bottom)
-        }
-      }
+    invariant every each in in_order[..start] {
+      kept.has(each) or is_only_in_thin(each, in_order, core, tolerance)
     }
 
-    if in_order.get(index + 1) is some(next) and next.from == found.to { continue }
-    if found.to - in_order[start].from > tolerance {
-      prove spans(in_order, in_order[start].from, found.to)
+    proof counts_all_logged(core, found.from, found.to)
+    thickness += found.to - found.from
+    if in_order.get(index + 1) is some(next) and core.lost_all(found.to, next.from) {
+      proof counts_add_up(core, in_order[start].from, found.to, next.from)
+      continue
+    }
+
+    if thickness > tolerance {
       kept.extend(in_order[start..=index])
+    } else {
+      proof thin_stretch_stays_thin(in_order, core, start, index, tolerance)
     }
 
     start = index + 1
+    thickness = 0
   }
 
   kept
-}
-
-// All the way from `top` down to `bottom`, the core was logged as something that isn't predicted.
-pub spec fn differs(events: [Event], core: Core, top: Metres, bottom: Metres) -> Bool {
-  every depth: Metres {
-    if top <= depth < bottom {
-      any logged in core.log {
-        logged.from <= depth < logged.to
-          and logged.rock != rock_at_depth(events, core.collar, depth)
-      }
-    }
-  }
 }
 
 // The core was logged at this depth, as something that isn't predicted.
@@ -200,15 +223,6 @@ pub spec fn is_fair_list(
     }
 }
 
-// All the core that was logged from `top` down to `bottom` is in the list's disagreements.
-pub spec fn has_all_logged(list: [Disagreement], core: Core, top: Metres, bottom: Metres) -> Bool {
-  every depth: Metres {
-    if top <= depth < bottom and core.is_logged_at(depth) {
-      any found in list { found.from <= depth < found.to }
-    }
-  }
-}
-
 // `tolerated` counts the disagreements that were left out.
 pub data Finding { listed: List<Disagreement>, tolerated: Int }
 
@@ -220,12 +234,13 @@ pub fn examine(events: [Event], core: Core, tolerance: Depth) -> Finding {
   }
 
   all = disagreements(events, core)
-  prove every top: Metres {
-    every bottom: Metres {
-      spans(all, top, bottom) == differs(events, core, top, bottom)
+  prove every top: Depth {
+    every bottom: Depth {
+      is_thick_in(all, core, top, bottom, tolerance)
+        == is_thick_stretch(events, core, top, bottom, tolerance)
     }
   }
 
-  listed = beyond_tolerance(all, tolerance)
+  listed = beyond_tolerance(all, core, tolerance)
   Finding { listed, tolerated: all.size - listed.size }
 }

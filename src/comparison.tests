@@ -5,7 +5,7 @@ const beds = "deposit a to 0\ndeposit b 10 thick\ndeposit c 10 thick\n"
 
 fn found_in(log: Str, tolerance: Depth = 0) -> List<Text> {
   core = read_cores("core A at 0 0 21\n{log}", [])[0]
-  beyond_tolerance(disagreements(read_history(beds).events, core), tolerance).map(found => {
+  examine(read_history(beds).events, core, tolerance).listed.map(found => {
     "{found.from} {found.to} {found.drilled else empty}/{found.predicted else empty}"
   })
 }
@@ -26,8 +26,15 @@ test "a disagreement as thick as the tolerance is left out, and a thicker one is
   expect found_in("1 11.21 c", tolerance: 0.2) == ["11.00 11.21 c/b"]
 }
 
-test "thin disagreements that touch are measured together" {
-  expect found_in("2 3 a\n3 4 b\n5 6 a", tolerance: 1.5) == ["2.00 3.00 a/c", "3.00 4.00 b/c"]
+test "thin disagreements are measured together, until some core agrees" {
+  expect found_in("2 3 a\n3 4 b\n4 4.01 c\n5 6 a", tolerance: 1.5)
+    == ["2.00 3.00 a/c", "3.00 4.00 b/c"]
+  expect found_in("2 3 a\n3 4 b\n5 6 a", tolerance: 1.5)
+    == ["2.00 3.00 a/c", "3.00 4.00 b/c", "5.00 6.00 a/c"]
+}
+
+test "the part of an interval that agrees ends a stretch" {
+  expect found_in("0 12 c", tolerance: 1).is_empty()
 }
 
 // What one centimetre of a log holds, in a hole where the history has only b.
@@ -51,6 +58,6 @@ test "the tolerance matches a model that looks at each centimetre" (
     if thickness > tolerance { expected.push(Metres.units(depth)) }
   }
 
-  all = disagreements(read_history("deposit b to 0").events, core)
-  expect beyond_tolerance(all, Metres.units(tolerance)).map(found => found.from) == expected
+  finding = examine(read_history("deposit b to 0").events, core, Metres.units(tolerance))
+  expect finding.listed.map(found => found.from) == expected
 }

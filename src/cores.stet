@@ -45,6 +45,21 @@ pub spec fn Core.centimetres_logged(self, top: Metres, bottom: Metres) -> Int {
   range_list(top.units, bottom.units).count(depth => @is_logged_at(Metres.units(depth)))
 }
 
+pub spec fn Core.is_lost(self, top: Metres, bottom: Metres) -> Bool {
+  every depth: Metres {
+    if top <= depth < bottom { not @is_logged_at(depth) }
+  }
+}
+
+// Returns true if nothing was logged from `top` down to `bottom`.
+pub fn Core.lost_all(self, top: Metres, bottom: Metres) -> Bool {
+  claim result == @is_lost(top, bottom)
+
+  next = @log.get(@log.partition_point(logged => logged.to <= top)) else return true
+  prove @is_logged_at(max(next.from, top))
+  max(next.from, top) >= bottom
+}
+
 pub fn Core.add(edit self, take logged: Logged) {
   proved require @reached() <= logged.from
 
