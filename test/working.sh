@@ -19,6 +19,10 @@ END
 # Adds to the ground the lines that the awk statements in $2 print, and saves that as $1.
 write_quarry() {
   awk '
+    function draw(least, most) {
+      state = state * 16807 % 2147483647
+      return least + state % (most - least + 1)
+    }
     function oval(name, z, wall, x, y, east, north, corners,  i, angle) {
       printf "dig %s to %s wall %s around", name, z, wall
       for (i = 0; i < corners; i++) {
@@ -83,5 +87,23 @@ write_quarry lifts '
   oval("again", 26, 70, 0, 0, 100, 75, 200)'
 expect_table "1468784664 1581" lifts --top 82 --cell 10
 expect_quick lifts --top 82 --cell 3
+
+# Random quarries, with few digs or many, plain or surveyed, and with all else that leaves the ground
+# where it is between them. Each awk has its own rand(), so they're drawn by hand.
+for seed in 1 2 3 4 5 6 7 8; do
+  write_quarry "random$seed" '
+    state = '"$seed"' * 123456789
+    digs = draw(5, 60); spread = draw(0, 150); corners = draw(4, 300); lifts = draw(0, 20)
+    for (dig = 0; dig < digs; dig++) {
+      z = draw(20, 60)
+      oval("d" dig, z, draw(50, 90), draw(0, spread), draw(0, spread), draw(10, 50), draw(10, 50), corners)
+      for (lift = draw(0, lifts); lift > 0; lift--) print "fill d" dig, "with spoil to", z += draw(1, 2)
+      other = draw(1, 12)
+      if (other == 1) print "deposit silt to", draw(20, 70)
+      if (other == 2) print "erode to", draw(60, 75)
+      if (other == 3) print "erode dip", draw(0, 5), "toward", draw(0, 360), "through 0 0", draw(60, 75)
+    }'
+  expect_quick "random$seed" --top 80 --cell 6
+done
 
 if $is_slow; then echo "a quarry took over three times as long as its digs alone"; exit 1; fi
