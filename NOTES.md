@@ -50,6 +50,8 @@
 - `volumes` reads each hole from the top down to a centimetre above the floor. Its time grows with
   the dig's size up to the top, air included, so a top far above the ground is slow. An absurd one,
   over sloping walls, can fill the memory.
+- `volumes` takes about as long for many digs and fills as for each dig alone. But those that a tilt
+  or a fault has since moved are traced at every centimetre, so they slow the digs after that.
 - `--cell` is a length like any other, so `2.00` is accepted, and one beyond 100,000 km is refused.
 - Names are compared exactly, so `Marl` isn't `marl`, and nor is one that differs by an invisible
   character or by how an accent was typed. `check` points out any logged rock that the history never

@@ -51,7 +51,13 @@ pub fn Slope.downhill(self) -> Point {
 pub fn Slope.leftward(self) -> Point { heading(@toward - 90) }
 
 // The upper side of a vertical plane is the one that it's said to dip toward.
+// The ranges hold any place and any dip up to 90, and let `planes_never_overhang` be proved.
 pub type Plane { through: Point, upward: Point }
+  where is_within(through, 1e17) and is_within(upward, 2.0) and upward.z >= 0.0
+
+fn is_within(point: Point, limit: F64) -> Bool {
+  point.x.abs() <= limit and point.y.abs() <= limit and point.z.abs() <= limit
+}
 
 pub fn Plane.new(through: Place, slope: Slope) -> Plane {
   Plane { through: through.point(), upward: slope.downhill().cross(slope.leftward()) }
@@ -60,6 +66,14 @@ pub fn Plane.new(through: Place, slope: Slope) -> Plane {
 // This is the only rule for planes: a point on a plane belongs with what's below it.
 pub fn is_above(point: Point, plane: Plane) -> Bool {
   (point - plane.through).dot(plane.upward) > boundary_width
+}
+
+// No plane overhangs, whatever the rounding: what's straight above a point that's above it is too.
+pub proof fn planes_never_overhang(plane: Plane, low: Point, high: Point) {
+  require is_within(low, 1e17), is_within(high, 1e17)
+  require identical(low.x, high.x), identical(low.y, high.y), low.z <= high.z
+
+  claim if is_above(low, plane) { is_above(high, plane) }
 }
 
 // A rigid turn about a horizontal line through `pivot`.

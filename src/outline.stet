@@ -96,16 +96,20 @@ fn Side.straddles(self, other: Side) -> Bool { other.hand(@from) * other.hand(@t
 
 // Returns how far a point is from the nearest part of the floor, which is 0 inside the outline.
 pub fn Outline.distance(self, point: MapPoint) -> F64 {
-  // Without this, rounding could put the floor nearer than its box, and `is_within` would differ.
+  // Without this, rounding could put the floor nearer than its box, and `distance_within` would
+  // differ.
   (to_box, to_floor) = (@gap_to_box(point), @gap_to_floor(point))
   if to_box > to_floor { to_box } else { to_floor }
 }
 
 // Most digs are far from any one point, and the box shows that without a look at each side.
-pub fn Outline.is_within(self, limit: F64, point: MapPoint) -> Bool {
-  claim result == (@distance(point) <= limit)
+pub fn Outline.distance_within(self, limit: F64, point: MapPoint) -> F64? {
+  claim (result is not none) == (@distance(point) <= limit)
+  claim if result is some(distance) { identical(distance, @distance(point)) }
 
-  if @gap_to_box(point) > limit { false } else { @distance(point) <= limit }
+  if @gap_to_box(point) > limit { return none }
+  distance = @distance(point)
+  if distance <= limit { distance } else { none }
 }
 
 // Returns how far a point is outside the box along either axis, which is negative inside it.

@@ -9,7 +9,7 @@ pub type Pit {
   pub readonly outline: Outline,
   lean: F64,    // how far the wall moves out for each metre that it rises
   margin: F64,  // how far across the map it is through a micrometre of the wall
-}
+} where 0.0 <= lean <= 6.0 and 0.0 <= margin <= 1.0
 
 // `wall` is the wall's angle from the horizontal.
 pub fn Pit.new(floor: Length, wall: Degrees, take outline: Outline) -> Pit {
@@ -31,10 +31,26 @@ pub fn Pit.extent(self, z: F64) -> (MapPoint, MapPoint) {
 pub fn Pit.holds(self, point: Point) -> Bool {
   claim result == @holds_at(@outline.distance(point.xy()), point.z)
 
-  is_higher(point.z, F64(@floor)) and @outline.is_within(@reach(point.z), point.xy())
+  @distance_if_held(point) is not none
+}
+
+// Returns how far a point is from the floor on the map, or none if the point isn't in the pit.
+pub fn Pit.distance_if_held(self, point: Point) -> F64? {
+  claim (result is not none) == @holds_at(@outline.distance(point.xy()), point.z)
+  claim if result is some(distance) { identical(distance, @outline.distance(point.xy())) }
+
+  if not is_higher(point.z, F64(@floor)) { return none }
+  @outline.distance_within(@reach(point.z), point.xy())
 }
 
 // The same, for a caller that goes down a hole and so needs its distance from the floor only once.
 pub fn Pit.holds_at(self, distance: F64, z: F64) -> Bool {
   is_higher(z, F64(@floor)) and distance <= @reach(z)
+}
+
+// A pit only narrows on the way down, whatever the rounding.
+pub proof fn Pit.narrows_downward(self, distance: F64, low: F64, high: F64) {
+  require -1e9 <= low <= high <= 1e9
+
+  claim if @holds_at(distance, low) { @holds_at(distance, high) }
 }

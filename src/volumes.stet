@@ -2,9 +2,12 @@
 import cli
 import parallel
 import unicode
+import ./column { Hole, count_rocks }
 import ./geometry { Length, Metres, Place }
 import ./history { Event, rock_at, rock_names }
 import ./pit { Pit }
+
+part proofs/volumes
 
 pub type Cell = Length
   where it >= 1 and it.units % 100 == 0, "has to be a whole number of metres, at least 1"
@@ -112,22 +115,12 @@ fn drill(events: [Event], dig: Int, x: Metres, y: Metres, top: Length) -> Haul {
 
   // A pit only narrows on the way down, so a hole that starts outside it never meets it.
   if not pit.holds(above) { return Haul {} }
-  var haul = Haul { has_more_above: rock_at(events[..dig], above) is not none }
-  distance = pit.outline.distance(above.xy())
-  for depth in 0..(top - pit.floor).units {
-    invariant every rock: Text {
-      haul.of(rock) == range_list(0, depth).count(done => {
-        lost_at(events, dig, Place { x, y, z: top - Metres.units(done) }) == some(rock)
-      })
-    }
-
-    point = Place { x, y, z: top - Metres.units(depth) }.point()
-    if pit.holds_at(distance, point.z) and rock_at(events[..dig], point) is some(rock) {
-      haul.centimetres.get_or_insert(rock, 0) += 1
-    }
+  dug = Hole { x, y, top, bottom: pit.floor }.within(pit)
+  proof only_the_dug_part_loses_rock(events, dig, pit, dug)
+  Haul {
+    centimetres: count_rocks(events[..dig], dug),
+    has_more_above: rock_at(events[..dig], above) is not none,
   }
-
-  haul
 }
 
 fn measure(events: [Event], dig: Int, grid: Grid, top: Length) -> Haul {

@@ -89,6 +89,17 @@ test "the largest cell gives an exact volume" {
   expect measured(history, top: 11, cell: 100_000_000)[1] == "map (total) 400400000000000000.00"
 }
 
+test "the farthest holes of the widest pit can be read" {
+  (low, high) = (-100_000_000, 100_000_000)
+  around = "{low} {low}  {high} {low}  {high} {high}  {low} {high}"
+  events = read_history("deposit a to 0\ndig map to {low} wall 10 around {around}").events
+  :dig(_, pit) = events[1] else panic("the event is a dig")
+  grid = Survey { top: 100_000_000, cell: 100_000_000 }.grid_over(pit)
+  for x in grid.eastings {
+    expect count_rocks(events[..1], Hole { x, y: x, top: 0, bottom: -0.01 }).size == 1
+  }
+}
+
 type Steps = List<Step> where it.size <= 6
 type Centimetres = Int where 1 <= it <= 30
 
