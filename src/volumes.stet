@@ -2,7 +2,7 @@
 import cli
 import parallel
 import unicode
-import ./column { Hole, count_rocks }
+import ./column { Hole, count_rocks, stays_held }
 import ./geometry { Length, Metres, Place }
 import ./history { Event, rock_at, rock_names }
 import ./pit { Pit }
@@ -82,7 +82,7 @@ spec fn lost_at(events: [Event], index: Int, place: Place) -> Str? {
 }
 
 // Returns how many whole centimetres of a hole lose this rock to a dig, between the top and its
-// floor. A hole that's outside the dig's walls just above the top isn't read.
+// floor.
 spec fn lost_in_hole(
   events: [Event],
   dig: Int,
@@ -94,7 +94,6 @@ spec fn lost_in_hole(
   require 0 <= dig < events.size
 
   :dig(_, pit) = events[dig] else return 0
-  if not pit.holds(Place { x, y, z: top + 0.01 }.point()) { return 0 }
   range_list(0, top.units - pit.floor.units).count(depth => {
     lost_at(events, dig, Place { x, y, z: top - Metres.units(depth) }) == some(rock)
   })
@@ -114,7 +113,11 @@ fn drill(events: [Event], dig: Int, x: Metres, y: Metres, top: Length) -> Haul {
   above = Place { x, y, z: top + 0.01 }.point()
 
   // A pit only narrows on the way down, so a hole that starts outside it never meets it.
-  if not pit.holds(above) { return Haul {} }
+  if not pit.holds(above) {
+    proof a_hole_outside_loses_nothing(events, dig, pit, x, y, top)
+    return Haul {}
+  }
+
   dug = Hole { x, y, top, bottom: pit.floor }.within(pit)
   proof only_the_dug_part_loses_rock(events, dig, pit, dug)
   Haul {

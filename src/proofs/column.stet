@@ -38,7 +38,7 @@ proof fn stays_above(hole: Hole, plane: Plane, low: Length, high: Length) {
   planes_never_overhang(plane, hole.point(low), hole.point(high))
 }
 
-proof fn stays_held(x: Metres, y: Metres, pit: Pit, low: Metres, high: Metres) {
+pub proof fn stays_held(x: Metres, y: Metres, pit: Pit, low: Metres, high: Metres) {
   require -200_000_000 <= low <= high <= 200_000_000
   claim if pit.holds(Place { x, y, z: low }.point()) { pit.holds(Place { x, y, z: high }.point()) }
 

@@ -1,11 +1,11 @@
-// A lemma for the proof of `drill`.
+// Lemmas for the proof of `drill`.
 part of volumes
 
 // A hole loses all the rock in its part that's in the pit, and nothing below that.
 proof fn only_the_dug_part_loses_rock(events: [Event], dig: Int, pit: Pit, dug: Hole) {
   require 0 <= dig < events.size <= 1 << 48,
     events[dig] is :dig(_, its_pit) and identical(its_pit, pit)
-  require pit.holds(dug.point(dug.top + 0.01)), pit.floor <= dug.bottom
+  require pit.floor <= dug.bottom
   require every z: Metres {
     if pit.floor < z <= dug.top { dug.has(z) == pit.holds(dug.point(z)) }
   }
@@ -34,5 +34,26 @@ proof fn only_the_dug_part_loses_rock(events: [Event], dig: Int, pit: Pit, dug: 
       depth => lost_at(events, dig, Place { x, y, z: top - Metres.units(depth) }) == some(rock),
       depth => rock_at(events[..dig], dug.point(top - Metres.units(depth))) == some(rock),
     )
+  }
+}
+
+proof fn a_hole_outside_loses_nothing(
+  events: [Event],
+  dig: Int,
+  pit: Pit,
+  x: Metres,
+  y: Metres,
+  top: Length,
+) {
+  require 0 <= dig < events.size <= 1 << 48,
+    events[dig] is :dig(_, its_pit) and identical(its_pit, pit)
+  require not pit.holds(Place { x, y, z: top + 0.01 }.point())
+
+  claim every rock: Text { lost_in_hole(events, dig, x, y, top, rock) == 0 }
+
+  prove every depth in 0..top.units - pit.floor.units {
+    lost_at(events, dig, Place { x, y, z: top - Metres.units(depth) }) is none
+  } by {
+    stays_held(x, y, pit, top - Metres.units(depth), top + 0.01)
   }
 }
