@@ -686,6 +686,60 @@ test "a fill that can't be made is refused with its line's number" with scenario
   })
 }
 
+const small_pit = "deposit limestone to 50\ndig p to 40 wall 90 around 0 0  10 0  10 10  0 10\n"
+
+test "an erosion that cuts only backfill doesn't thicken the next bed" with scenarios {
+  later = """
+    fill p with spoil to 60
+    deposit silt to 52
+    erode to 58
+    deposit soil 2 thick
+    fill p with clay to 59
+    """
+  expected = """
+    From (5.00, 5.00) to (15.00, 5.00)
+    Columns are 1 m apart, and rows 1 m
+
+    60.00 |
+    59.00 |~~~~~~
+    58.00 |======
+    57.00 |======
+    56.00 |======
+    55.00 |======
+    54.00 |======ooooo
+    53.00 |======ooooo
+    52.00 |======:::::
+    51.00 |======:::::
+    50.00 |======#####
+           +---------+
+           0         10
+
+      ~ clay
+      o soil
+      : silt
+      = spoil
+      # limestone
+    """
+  with_tool(() => {
+    write_file("pit", small_pit + later)
+    expect run_command("at pit 1000 0 54").stdout == "soil\n"
+    expect run_command("at pit 1000 0 54.01").stdout == "empty\n"
+    expect run_command(
+      "section pit --from 5 5 --to 15 5 --top 60 --bottom 50 --columns 11 --rows 11"
+    ) == CommandResult { stdout: "{expected}\n" }
+  })
+}
+
+test "an erosion that cuts only backfill leaves no level after a fill" with scenarios {
+  later = "deposit silt to 52\nfill p with spoil to 60\nerode to 58\ndeposit soil 2 thick"
+  with_tool(() => {
+    write_file("pit", small_pit + later)
+    expect run_command("at pit 5 5 45") == refused(
+      `pit:6: there's no level ground to measure a thickness from, so write "deposit soil to ELEVATION"`
+    )
+  })
+}
+
 const example_pit: [u8] = embed "../examples/pit.history"
 const example_pit_cores: [u8] = embed "../examples/pit.cores"
 
