@@ -182,3 +182,26 @@ pub proof fn fills_change_nothing_else(
   claim if not is_higher(point.z, F64(pit.floor)) { is_unchanged }
   claim if is_higher(point.z, F64(top)) { is_unchanged }
 }
+
+// The point wasn't within the walls of any fill when that was laid, however it's been moved since.
+pub spec fn misses_every_fill(events: [Event], point: Point) -> Bool {
+  newest = events.last() else return true
+  not (newest is :fill(_, _, pit) and pit.holds(point))
+    and misses_every_fill(events[..events.size - 1], newest.undo(point))
+}
+
+// Taking the fills out changes nothing outside their walls, wherever later events carry those.
+pub proof fn fills_stay_within_their_walls(events: [Event], point: Point) {
+  require misses_every_fill(events, point)
+
+  spec unfilled = events.filter(event => event is not :fill(_, _, _))
+  claim match (bed_after(events, point), bed_after(unfilled, point)) {
+    (some(bed), some(other)) => identical(events[bed], unfilled[other])
+    (none, none) => true
+    else => false
+  }
+
+  if events.last() is some(newest) {
+    fills_stay_within_their_walls(events[..events.size - 1], newest.undo(point))
+  }
+}

@@ -1,5 +1,6 @@
 import tasks
 import vectors { vec3 }
+import ./drafts { Entry, draft_lines, opening }
 import ./history { rock_at }
 import ./model {
   Amount, Cut, Grain, Life, Rock, Small, Spot, Step, content_at, history_text, run_forward,
@@ -235,6 +236,26 @@ test "a fill that stands above the ground gives an erosion something to cut" {
   text = "{dug}fill pit with b to 15\n"
   expect rock("{text}erode to 15\ndeposit c 2 thick", 5, 5, 17) == "c"
   expect refusal("{text}erode to 15.01\ndeposit c 2 thick").starts_with("5: there's no level")
+}
+
+// Returns the opening, and then each of the entries that's accepted when its turn comes.
+fn accepted_draft(entries: [Entry]) -> List<Entry> {
+  var draft = copy opening
+  for entry in entries {
+    if refusal(draft_lines(draft + [entry]).join("\n")) == "accepted" { draft.push(entry) }
+  }
+
+  draft
+}
+
+// history.stet proves that the fills then change nothing outside their walls.
+test "taking the fills out of an accepted history leaves every other event as it was" (
+  entries: [Entry; 24],
+) {
+  lines = draft_lines(accepted_draft(entries))
+  unfilled = lines.filter(line => not line.starts_with("fill"))
+  expect read_history(unfilled.join("\n")).events
+    == read_history(lines.join("\n")).events.filter(event => event is not :fill(_, _, _))
 }
 
 test "a deposit may lie below a fill's top, but not below an earlier deposit's" {
