@@ -22,7 +22,9 @@
 9. Each volume is exactly the rock that holes at the squares' centres show just before the dig and
    not just after it, so overlapping digs never count rock twice. Totals are exact sums.
 10. Digs make no difference to the answers for files that have none.
-11. A fill changes nothing outside its dig's walls, below its floor or above its top.
+11. A fill changes nothing outside its dig's walls, below its floor or above its top. Taking the
+    fills out of an accepted history changes nothing outside their walls, wherever later events
+    carry those.
 12. Fills make no difference to the answers for files that have none.
 
 ## Other rules that a user would notice
@@ -32,9 +34,9 @@
 - A deposit doesn't drape the ground. It's thicker in hollows, and missing on hills.
 - `T thick` is refused straight after a tilt, a fault, a sloping erosion, a dig or a fill, since no
   level is left to measure from. After an `erode to`, it measures from that surface, even if a bed
-  lies lower in a hollow, unless the erosion is above all the rock and so changes nothing. To judge
-  that, a tilt is taken to raise rock to every height, a reverse fault to raise the highest rock, and
-  a sloping erosion or a dig to spare it. A fill that stands above the ground is the highest rock.
+  lies lower in a hollow, unless the erosion is above all the rock except backfill. To judge that, a
+  tilt is taken to raise rock to every height, a reverse fault to raise the highest rock, and a
+  sloping erosion or a dig to spare it.
 - A tilt is a rigid turn of all the ground, so beds keep their true thickness.
 - Planes have no edges: a fault or an erosion surface crosses the whole map.
 - The micrometre at a dig's wall is measured square to the wall, as it is for a plane. A point where

@@ -58,8 +58,9 @@ rock that's already there, so a second fill lies on top of the first.
 
 The dig has to be on an earlier line, with no tilt or fault since, and Z has to be above its floor.
 A deposit straight after a fill needs `to Z` and not `T thick`, and may lie below the fill's top.
-Later events move and cut backfill like any rock, and its name counts as deposited on the fill's
-line.
+An `erode to` that's above all the rock except backfill still cuts the backfill, but leaves no new
+level to measure from. Later events move and cut backfill like any rock, and its name counts as
+deposited on the fill's line.
 
 ## Asking about it
 `at` names the rock at X Y Z, or prints `empty`. `trace` shows how it got there.
@@ -195,6 +196,8 @@ Proved, for every history:
 - A dig takes all the rock within its walls and above its floor, and changes nothing else.
 - A fill lays its rock in every empty place within its walls, from its floor up to its top. It never
   replaces rock, and changes nothing outside its walls, on or below its floor, or above its top.
+- Taking the fills out changes nothing outside their walls, wherever later events carry those, given
+  that each bed keeps its top.
 - A predicted borehole's intervals cover its whole depth without gaps or overlaps. At every whole
   centimetre of depth, it shows the rock that's at that point.
 - A trace undoes the events one at a time, each from where the last one left the point. It stops at
@@ -229,9 +232,8 @@ rest is only tested.
   mistyped line, a bad outline or a bad fill, and giving a fill or an older core the dig that it
   names.
 - **Where `T thick` is measured from.** The proofs take each bed's top as given. Working it out from
-  a thickness is only tested, by examples and on random histories. So they don't stop one event from
-  changing a later bed's top. A fill that stands above the ground can do that across the whole map,
-  if an `erode to` cuts only the fill and the next bed is measured from there.
+  a thickness is only tested, by examples and on random histories. That includes that taking the
+  fills out of an accepted history leaves each bed's top where it was.
 - **What comes out.** The proofs end before anything is printed. What `at`, `trace`, `borehole`,
   `section` and `check` print is compared with the model on random histories. That includes which
   lines of a trace give a position, a section's symbols and key, and the counts and the logged

@@ -15,7 +15,7 @@ pub const empty = "empty"
 type Floor {
   base: Metres? = none,    // the level that a thickness is measured from
   filled: Metres? = none,  // there's no hollow below this level
-  peak: F64,               // there's no rock above this elevation
+  peak: F64,               // there's no rock above this elevation, except backfill
 }
 
 // What the lines so far have left for a fill to go in.
@@ -107,7 +107,7 @@ fn read_erosion(edit line: Line, edit floor: Floor) -> Event {
   if line.accept("to") {
     z = line.length("an elevation")
 
-    // An erosion that's above all the rock leaves the ground as it was.
+    // An erosion that's above all the rock, or cuts only backfill, leaves no new level.
     if not is_higher(F64(z), floor.peak) {
       floor = Floor { base: z, filled: floor.filled.map(full => min(full, z)), peak: F64(z) }
     }
@@ -178,8 +178,9 @@ fn read_fill(edit line: Line, edit floor: Floor, workings: Workings) -> Event {
     fail line.mistake("this lays no rock, since the floor of {name} is at {dig.pit.floor}")
   }
 
-  // A fill isn't level across the map, but it opens no hollow, and it may stand above the ground.
-  floor = Floor { filled: floor.filled, peak: max(floor.peak, F64(top)) }
+  // A fill isn't level across the map. It leaves the rest of the floor alone, even if it stands
+  // above the ground, or it could change a later bed far outside its walls.
+  floor.base = none
   :fill(rock, top, dig.pit)
 }
 

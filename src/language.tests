@@ -3,7 +3,7 @@ import vectors { vec3 }
 import ./drafts { Entry, draft_lines, opening }
 import ./history { rock_at }
 import ./model {
-  Amount, Cut, Grain, Life, Rock, Small, Spot, Step, content_at, history_text, run_forward,
+  Amount, Cut, Grain, Life, Rock, Small, Spot, Step, history_text, life_at, run_forward,
 }
 import ./typos { with_a_letter_in_a_number }
 
@@ -53,7 +53,7 @@ test "an erosion that's above all the rock leaves no level to measure from" {
   expect refusal(text).starts_with("4: there's no level ground")
 }
 
-test "wherever an erosion cut rock, the bed that covers it is as thick as it says" (
+test "wherever an erosion cut rock other than backfill, the bed that covers it is as thick as it says" (
   steps: List<Step>,
   z: Small,
   thickness: Amount,
@@ -62,7 +62,8 @@ test "wherever an erosion cut rock, the bed that covers it is as thick as it say
   (base_z, top) = (Metres(z), Metres(z + thickness))
   for x in [Metres(-100), 0, 100] {
     for y in [Metres(-100), 0, 100] {
-      if content_at(steps, Place { x, y, z: base_z + 0.01 }) == "empty" { continue }
+      cut = life_at(steps, Place { x, y, z: base_z + 0.01 })
+      if cut.content == "empty" or text.lines()[cut.cause - 1].starts_with("fill") { continue }
       expect rock(text, x, y, base_z + 0.01) == "cover" and rock(text, x, y, top) == "cover"
       expect rock(text, x, y, top + 0.01) == "empty"
     }
@@ -79,13 +80,11 @@ test "an erosion that's above all the rock makes no difference to the next bed" 
   steps: List<Step>,
   thickness: Amount,
 ) {
-  // A tilt would raise rock to every height. No other step adds more than 6 m, though a fill adds
-  // it to a floor that may be 12 m up in the air.
+  // A tilt would raise rock to every height. No other step adds more than 6 m, except backfill.
   untilted = steps.filter(step => step is not :tilt(_, _))
-  start = if untilted.any(step => step is :fill(_, _, _)) { 12 } else { 0 }
   before = history_text(untilted)
   cover = "deposit cover {thickness} thick"
-  expect newest_event("{before}erode to {start + 6 * untilted.size}\n{cover}")
+  expect newest_event("{before}erode to {6 * untilted.size}\n{cover}")
     == newest_event("{before}{cover}")
 }
 
@@ -232,10 +231,13 @@ test "a fill leaves no level to measure a thickness from" {
     .contains(": there's no level ground")
 }
 
-test "a fill that stands above the ground gives an erosion something to cut" {
+test "an erosion cuts a fill that stands above the ground, but that leaves no level" {
   text = "{dug}fill pit with b to 15\n"
-  expect rock("{text}erode to 15\ndeposit c 2 thick", 5, 5, 17) == "c"
-  expect refusal("{text}erode to 15.01\ndeposit c 2 thick").starts_with("5: there's no level")
+  expect rock("{text}erode to 12", 5, 5, 12) == "b"
+    and rock("{text}erode to 12", 5, 5, 12.01) == "empty"
+  expect rock("{text}erode to 10\ndeposit c 2 thick", 5, 5, 12) == "c"
+  expect refusal("{text}erode to {each("10.01", "15", "15.01")}\ndeposit c 2 thick")
+    .starts_with("5: there's no level")
 }
 
 // Returns the opening, and then each of the entries that's accepted when its turn comes.
