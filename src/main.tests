@@ -740,6 +740,14 @@ test "an erosion that cuts only backfill leaves no level after a fill" with scen
   })
 }
 
+test "fills in the wrong order are refused with the line's number" with scenarios {
+  with_tool(() => {
+    write_file("pit", "{small_pit}fill p with spoil to 48\nfill p with clay to 44")
+    expect run_command("at pit 5 5 45")
+      == refused("pit:4: this lays no rock, since p is already filled up to 48.00")
+  })
+}
+
 const example_pit: [u8] = embed "../examples/pit.history"
 const example_pit_cores: [u8] = embed "../examples/pit.cores"
 
