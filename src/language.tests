@@ -1,6 +1,6 @@
 import tasks
 import vectors { vec3 }
-import ./drafts { Entry, draft_lines, opening }
+import ./drafts { Entry, Level, Site, draft_lines, newest_dig, opening }
 import ./history { rock_at }
 import ./model {
   Amount, Cut, Grain, Life, Rock, Small, Spot, Step, history_text, life_at, run_forward,
@@ -258,6 +258,57 @@ test "taking the fills out of an accepted history leaves every other event as it
   unfilled = lines.filter(line => not line.starts_with("fill"))
   expect read_history(unfilled.join("\n")).events
     == read_history(lines.join("\n")).events.filter(event => event is not :fill(_, _, _))
+}
+
+// Returns true if a deposit or a fill of this site has filled to `top`, and that still stands.
+fn is_filled_to(draft: [Entry], site: Site, top: Level) -> Bool {
+  events = read_history(draft_lines(draft).join("\n")).events
+  for index, entry in reverse draft {
+    match entry {
+      :deposit_to(_) | :deposit_thick(_) => if events[index].reaches(vec3(0.0, 0.0, F64(top))) {
+        return true
+      }
+      :fill(its_site, z) => if its_site == site and z >= top { return true }
+      :erode_to(z) => if z < top { return false }
+      :other(_) => return false
+    }
+  }
+
+  false
+}
+
+test "a fill is refused just where it's been filled already, and then it had no room" (
+  entries: [Entry; 12],
+  site: Site,
+) {
+  // A fill is always refused after a tilt or a fault.
+  draft = accepted_draft(entries.filter(entry => entry is not :other(:tilt | :fault(_))))
+  :other(:dig(_, floor)) = draft[newest_dig(draft, site)] else panic("the entry is a dig")
+  before = draft_lines(draft).join("\n")
+  for top in floor + 1..=12 {
+    outcome = refusal(draft_lines(draft + [:fill(site, top)]).join("\n"))
+    if not is_filled_to(draft, site, top) {
+      expect outcome == "accepted"
+      continue
+    }
+
+    expect outcome.starts_with("{draft.size + 1}: this lays no rock")
+    for z in floor + 1..=top {
+      expect rock(before, Metres(20 * Int(site) + 5), 5, Metres(z)) != "empty"
+    }
+  }
+}
+
+test "until the next dig or sloping erosion, a fill that's accepted is never lost" (
+  entries: [Entry; 12],
+) {
+  draft = accepted_draft(entries.filter(entry => entry is not :other(_)))
+  lines = draft_lines(draft)
+  for index, entry in draft {
+    :fill(site, top) = entry else continue
+    expect rock(lines[..=index].join("\n"), Metres(20 * Int(site) + 5), 5, Metres(top))
+      == "r{index}"
+  }
 }
 
 test "a deposit may lie below a fill's top, but not below an earlier deposit's" {
