@@ -1,10 +1,7 @@
 # Notes
 
 ## Open questions
-- Should a fill ever replace rock that's already in its pit? The ticket has it lay its rock
-  "throughout the inside of the walls", but rule 3 says that a new bed never replaces rock. They
-  clash where an earlier fill or deposit has put rock in the pit. Rule 3 is kept, so a fill takes
-  only the empty places, and a second fill lies on top of the first. To replace rock, dig it first.
+There are none.
 
 ## Rules that must always hold
 1. An event never moves or cuts rock that formed after it.
@@ -45,7 +42,7 @@
   lie on the straight line between its neighbours. Whether an outline touches itself is judged
   exactly, with no margin.
 - Any word can name a dig, even a rock's name. The names of digs, rocks and cores are separate.
-- A fill that finds no empty place is accepted, and its rock still counts as deposited.
+- If a fill is accepted but finds no empty place, its rock still counts as deposited.
 - Any tilt or fault between a dig and its fill is refused, even one that doesn't move the pit.
 - The collar of a core that's `before` a dig is given as the ground lay then. Later tilts and faults
   don't move it.

@@ -57,6 +57,10 @@ So a fill can stand above the ground, or hang over a deeper cut. Like any bed, i
 rock that's already there, so a second fill lies on top of the first.
 
 The dig has to be on an earlier line, with no tilt or fault since, and Z has to be above its floor.
+A fill is refused if a deposit, or an earlier fill of the same dig, has already filled to its Z or
+higher. A later `erode to` below that level lowers it, and any later dig or sloping erosion cancels
+it. Other fills that lay nothing are accepted.
+
 A deposit straight after a fill needs `to Z` and not `T thick`, and may lie below the fill's top.
 An `erode to` that's above all the rock except backfill still cuts the backfill, but leaves no new
 level to measure from. Later events move and cut backfill like any rock, and its name counts as

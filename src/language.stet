@@ -13,9 +13,10 @@ pub const empty = "empty"
 
 // What the events so far have left for the next bed to rest on.
 type Floor {
-  base: Metres? = none,    // the level that a thickness is measured from
-  filled: Metres? = none,  // there's no hollow below this level
-  peak: F64,               // there's no rock above this elevation, except backfill
+  base: Metres? = none,                   // the level that a thickness is measured from
+  filled: Metres? = none,                 // there's no hollow below this level
+  peak: F64,                              // there's no rock above this elevation, except backfill
+  backfilled: Map<Text, Metres> = Map(),  // there's no hollow below these levels in these digs
 }
 
 // What the lines so far have left for a fill to go in.
@@ -97,7 +98,9 @@ fn read_deposit(edit line: Line, edit floor: Floor) -> Event {
     fail line.mistake("this lays no rock, since the ground is already filled up to {full}")
   }
 
-  floor = Floor { base: top, filled: top, peak: max(floor.peak, F64(top)) }
+  floor.base = top
+  floor.filled = top
+  floor.peak = max(floor.peak, F64(top))
   :deposit(rock, level_plane(top))
 }
 
@@ -106,10 +109,13 @@ fn read_deposit(edit line: Line, edit floor: Floor) -> Event {
 fn read_erosion(edit line: Line, edit floor: Floor) -> Event {
   if line.accept("to") {
     z = line.length("an elevation")
+    floor.filled = floor.filled.map(full => min(full, z))
+    for _, edit full in floor.backfilled { full = min(full, z) }
 
     // An erosion that's above all the rock, or cuts only backfill, leaves no new level.
     if not is_higher(F64(z), floor.peak) {
-      floor = Floor { base: z, filled: floor.filled.map(full => min(full, z)), peak: F64(z) }
+      floor.base = z
+      floor.peak = F64(z)
     }
 
     return :erosion(level_plane(z))
@@ -178,9 +184,15 @@ fn read_fill(edit line: Line, edit floor: Floor, workings: Workings) -> Event {
     fail line.mistake("this lays no rock, since the floor of {name} is at {dig.pit.floor}")
   }
 
-  // A fill isn't level across the map. It leaves the rest of the floor alone, even if it stands
-  // above the ground, or it could change a later bed far outside its walls.
+  levels = [floor.filled, floor.backfilled.get(name)].filter_map(full => full)
+  if levels.max() is some(full) and top <= full {
+    fail line.mistake("this lays no rock, since {name} is already filled up to {full}")
+  }
+
+  // A fill isn't level across the map. It leaves `filled` and `peak` alone, even if it stands above
+  // the ground, or it could change a later bed far outside its walls.
   floor.base = none
+  floor.backfilled[name] = top
   :fill(rock, top, dig.pit)
 }
 

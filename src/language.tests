@@ -220,8 +220,28 @@ test "a fill is refused if there's any tilt or fault between it and its dig" {
   expect refusal("{text}{move}\nfill new with c to 6").starts_with("9: new was dug before")
 }
 
-test "a fill that finds its pit full is accepted, and changes nothing" {
-  expect rock("{dug}fill pit with b to 8\nfill pit with c to 6", 5, 5, 6) == "b"
+test "a fill is refused if it's no higher than its pit is filled" {
+  (before, full): (Str, Metres) = each(
+    ("fill pit with b to 8\n", 8),
+    ("deposit b to 8\n", 8),
+    ("fill pit with b to 8\ndeposit d to 6\n", 8),
+    ("fill pit with b to 6\ndeposit d to 8\n", 8),
+    ("fill pit with b to 8\nerode to 9\n", 8),
+    ("deposit b to 8\nerode to 7\n", 7),
+    ("fill pit with b to 15\nerode to 12\n", 12),
+  )
+  expect refusal("{dug}{before}fill pit with c to {full}")
+    .ends_with(": this lays no rock, since pit is already filled up to {full}")
+  expect rock("{dug}{before}fill pit with c to {full + 0.01}", 5, 5, full + 0.01) == "c"
+}
+
+test "any other fill that finds its pit full is accepted, and changes nothing" {
+  before = each(
+    "fill pit with b to 8\ndig far to 4 wall 90 around 50 0  59 0  59 9\n",
+    "deposit b to 8\nerode dip 0 toward N through 0 0 99\n",
+    "dig twin to 4 wall 90 around 0 0  9 0  9 9  0 9\nfill twin with b to 8\n",
+  )
+  expect rock("{dug}{before}fill pit with c to 6", 5, 5, 6) == "b"
 }
 
 test "a fill leaves no level to measure a thickness from" {

@@ -89,6 +89,27 @@ fn deposit_top(steps: [Step], index: Int) -> Int {
   top
 }
 
+// A fill's top is its depth above the floor, unless the pit's already filled that high and so it
+// would be refused. Then it's that far above what's there.
+fn fill_top(steps: [Step], index: Int, dig: Int) -> Int {
+  :fill(_, depth, _) = steps[index] else panic("the step is a fill")
+  floor = cut_at(steps, dig).centre.z
+  var full = floor, eroded = Int.max_value()
+  for earlier, step in reverse steps[..index] {
+    match step {
+      :deposit(_, _) => full = max(full, min(eroded, deposit_top(steps, earlier)))
+      :erode(z) => eroded = min(eroded, z)
+      :fill(_, _, _) => if filled_dig(steps, earlier) == some(dig) {
+        full = max(full, min(eroded, fill_top(steps, earlier, dig)))
+        break  // It's higher than all before it.
+      }
+      else => break
+    }
+  }
+
+  if floor + depth > full { floor + depth } else { full + depth }
+}
+
 fn Surface.words(self, dip: Int, preposition: Str) -> Text {
   "{dip} toward {@toward} {preposition} {@through.x} {@through.y} {@through.z}"
 }
@@ -112,8 +133,8 @@ pub fn history_text(steps: [Step]) -> Text {
         corners = List.filled_by(8, arm => "{cut.corner(arm).0} {cut.corner(arm).1}").join(" ")
         "dig cut{index} to {cut.centre.z} wall {cut.wall} around {corners}\n"
       }
-      :fill(rock, depth, _) => match filled_dig(steps, index) {
-        some(dig) => "fill cut{dig} with {rock.name} to {cut_at(steps, dig).centre.z + depth}\n"
+      :fill(rock, _, _) => match filled_dig(steps, index) {
+        some(dig) => "fill cut{dig} with {rock.name} to {fill_top(steps, index, dig)}\n"
         none => "deposit {rock.name} to {deposit_top(steps, index)}\n"
       }
     }
@@ -195,9 +216,8 @@ fn is_eroded(grain: Grain, step: Step) -> Bool {
 
 // Returns true if the deposit or the fill at `index` reaches a grain.
 fn is_covered(grain: Grain, steps: [Step], index: Int) -> Bool {
-  if steps[index] is :fill(_, depth, _) and filled_dig(steps, index) is some(dig) {
-    cut = cut_at(steps, dig)
-    return cut.empties(grain) and grain.z <= F64(cut.centre.z + depth) + 1e-6
+  if filled_dig(steps, index) is some(dig) {
+    return cut_at(steps, dig).empties(grain) and grain.z <= F64(fill_top(steps, index, dig)) + 1e-6
   }
 
   grain.z <= F64(deposit_top(steps, index)) + 1e-6
