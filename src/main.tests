@@ -748,6 +748,18 @@ test "fills in the wrong order are refused with the line's number" with scenario
   })
 }
 
+test "the names of the totals are refused with the line's number" with scenarios {
+  (line, message) = each(
+    ("dig (all) to 40 wall 90 around 20 0  30 0  30 10  20 10", `a dig's name, but found "(all)"`),
+    ("fill p with (total) to 48", `a rock's name, but found "(total)"`),
+    ("deposit (total) to 48", `a rock's name, but found "(total)"`),
+  )
+  with_tool(() => {
+    write_file("pit", small_pit + line)
+    expect run_command("at pit 5 5 45") == refused("pit:3: expected {message}")
+  })
+}
+
 const example_pit: [u8] = embed "../examples/pit.history"
 const example_pit_cores: [u8] = embed "../examples/pit.cores"
 
