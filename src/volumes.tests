@@ -82,6 +82,30 @@ test "a dig or a rock with the name of a total keeps its own row" {
     == ["(all) (total) 100.00", "(all) (total) 100.00"]
 }
 
+// Each of these five names is a dig's or a rock's, and all of them get rows.
+fn history_naming(names: [Text]) -> Text {
+  """
+    deposit {names[0]} to 0
+    deposit {names[1]} to 0.02
+    dig {names[2]} to 0.01 {square}
+    fill {names[2]} with {names[3]} to 0.02
+    dig {names[4]} to -0.01 {square}
+    """
+}
+
+test "no two rows have the same labels, even if a name is one of the table's own words" {
+  var names: List<Text> = ["shale", "chalk", "first", "spoil", "second"]
+  table = report(read_history(history_naming(names)).events, Survey { top: 0.02 })
+  position = each(0..5)
+  for word in Set.of(table.words().map(word => Text(word))) {
+    names[position] = word
+    history = history_naming(names)
+    _ = read_history(history) catch _ { continue }
+    labels = measured(history, top: 0.02).map(row => Text(row.cut_last(' ').0))
+    expect Set.of(labels).size == labels.size
+  }
+}
+
 test "the largest cell gives an exact volume" {
   (low, high) = (-100_000_000, 100_000_000)
   around = "{low} {low}  {high} {low}  {high} {high}  {low} {high}"
