@@ -41,7 +41,8 @@ There are none.
 - An outline closes by itself, so giving the first corner again at the end repeats it. A corner may
   lie on the straight line between its neighbours. Whether an outline touches itself is judged
   exactly, with no margin.
-- Any word can name a dig, even a rock's name. The names of digs, rocks and cores are separate.
+- Any word but `(all)` can name a dig, even a rock's name. The names of digs, rocks and cores are
+  separate.
 - If a fill is accepted but finds no empty place, its rock still counts as deposited.
 - Any tilt or fault between a dig and its fill is refused, even one that doesn't move the pit.
 - The collar of a core that's `before` a dig is given as the ground lay then. Later tilts and faults
@@ -54,7 +55,7 @@ There are none.
 - `--cell` is a length like any other, so `2.00` is accepted, and one beyond 100,000 km is refused.
 - Names are compared exactly, so `Marl` isn't `marl`, and nor is one that differs by an invisible
   character or by how an accent was typed. `check` points out any logged rock that the history never
-  deposits, before or after any dig. No rock may be named `empty`.
+  deposits, before or after any dig.
 - A length beyond 100,000 km is refused, as is one that isn't a whole number of centimetres. Neither
   is rounded. `1.230` is exact, so it's accepted.
 - Nothing else limits a hole's depth, a section's size or a dig's. A hole 1,000 km deep takes

@@ -34,7 +34,7 @@ Write one event on each line, oldest first. A `#` starts a comment. This is exam
 
 X runs east, Y runs north and Z is the elevation, as the ground lay when the event happened. Lengths
 are in metres and angles in degrees, with at most two decimals. A bearing is clockwise from north,
-or one of the 16 compass points. A rock's name is one word.
+or one of the 16 compass points. A rock's name is one word, and can't be `empty` or `(total)`.
 
 **Boundaries.** A point on a bed's top belongs to that bed, a point on an erosion surface isn't
 eroded, and a point on a fault belongs to the side that didn't slide. A point on a dig's floor
@@ -47,9 +47,10 @@ on a fill's wall or top gets its rock, and one on its floor doesn't. "On" means 
     dig bench to 30 wall 75 around 25 5  75 5  75 25  25 25
     fill bench with spoil to 34
 
-Each dig has its own one-word name. Its outline has three or more corners, and may run either way
-round and be concave, but can't repeat a corner, or cross or touch itself. Later tilts and faults
-carry the hollow along, and later deposits fill it, as they do every other empty place.
+Each dig has its own one-word name, which can't be `(all)`. Its outline has three or more corners,
+and may run either way round and be concave, but can't repeat a corner, or cross or touch itself.
+Later tilts and faults carry the hollow along, and later deposits fill it, as they do every other
+empty place.
 
 **Fills.** To backfill one pit and leave the others open, write a `fill`. Nothing spills or settles.
 The walls bound a fill even where they stand in the air, or in another pit, and so does the floor.

@@ -11,6 +11,10 @@ pub data History { events: List<Event>, lines: List<Line> } where lines.size == 
 // The word for a place with no rock, which is why no rock may have it as a name.
 pub const empty = "empty"
 
+// `volumes` labels its sums with these, so no dig may have the first name, and no rock the second.
+pub const all_digs = "(all)"
+pub const all_rocks = "(total)"
+
 // What the events so far have left for the next bed to rest on.
 type Floor {
   base: Metres? = none,                   // the level that a thickness is measured from
@@ -147,7 +151,7 @@ fn read_fault(edit line: Line) -> Fault {
 
 // dig NAME to Z wall ANGLE around X Y  X Y  X Y ...
 fn read_dig(edit line: Line) -> Event {
-  name = line.read("a dig's name", word => some(Text(word)))
+  name: Text = line.read("a dig's name", word => if word == all_digs { none } else { Text(word) })
   line.keyword("to")
   z = line.length("an elevation")
   line.keyword("wall")
@@ -197,7 +201,11 @@ fn read_fill(edit line: Line, edit floor: Floor, workings: Workings) -> Event {
 }
 
 fn read_rock(edit line: Line) -> Text {
-  line.read("a rock's name", word => if word == empty { none } else { Text(word) })
+  line.read("a rock's name", word => if word == empty or word == all_rocks {
+    none
+  } else {
+    Text(word)
+  })
 }
 
 fn read_positive(edit line: Line, wanted: Str) -> Metres {

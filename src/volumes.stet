@@ -5,6 +5,7 @@ import unicode
 import ./column { Hole, count_rocks, stays_held }
 import ./geometry { Length, Metres, Place }
 import ./history { Event, rock_at, rock_names }
+import ./language { all_digs, all_rocks }
 import ./pit { Pit }
 
 part proofs/volumes
@@ -205,7 +206,7 @@ fn Haul.volumes(self, rocks: [Text], cell: Cell) -> List<(Text, Volume)> {
   side = i128(cell.units / 100)
   taken = rocks.filter(rock => @centimetres.has(rock))
   volumes = taken.map(rock => (Text(rock), side * side * @centimetres[rock]))
-  volumes + [(Text("(total)"), volumes.sum(((_, volume)) => volume))]
+  volumes + [(Text(all_rocks), volumes.sum(((_, volume)) => volume))]
 }
 
 pub fn report(events: [Event], survey: Survey) -> Text {
@@ -215,7 +216,7 @@ pub fn report(events: [Event], survey: Survey) -> Text {
   }
 
   if hauls.size > 1 {
-    hauls.push(("(all)", combined(hauls.map(((_, haul)) => haul))))
+    hauls.push((all_digs, combined(hauls.map(((_, haul)) => haul))))
   }
 
   newest_first = rock_names(events).keys().reversed()

@@ -77,9 +77,9 @@ test "a centre on a shared wall counts for the older dig alone" {
     == ["west (total) 3.00", "east (total) 2.00", "(all) (total) 5.00"]
 }
 
-test "a dig or a rock with the name of a total keeps its own row" {
-  expect measured("deposit (total) to 1\ndig (all) to 0 {square}", top: 1)
-    == ["(all) (total) 100.00", "(all) (total) 100.00"]
+test "a dig may have the name of the rocks' total, and a rock that of the digs'" {
+  expect measured("deposit (all) to 1\ndig (total) to 0 {square}", top: 1)
+    == ["(total) (all) 100.00", "(total) (total) 100.00"]
 }
 
 // Each of these five names is a dig's or a rock's, and all of them get rows.
