@@ -182,7 +182,8 @@ It divides the map into squares, with a corner at 0 0, and reads a hole down the
 from `--top` to the dig's floor. Each centimetre of rock that the dig empties counts as 0.01 m times
 the square's area. `--cell` sets a square's side, in whole metres, and is 1 unless you give it. A
 coarser cell is quicker and less exact: with `--cell 5`, this pit has a 25th of the holes, its total
-is 0.2% less, and its limestone is 10% less.
+is 0.2% less, and its limestone is 10% less. `volumes` places a vertical wall only to within half a
+cell, so a cut from 0.5 to 10.5 each way measures 21% too much.
 
 The top has to be above every floor. Put it just above the ground, since the air is read too. If a
 dig also takes rock a centimetre above it, a line after the table says so, as in
@@ -225,8 +226,8 @@ Proved, for every history:
 - `volumes` measures every dig, oldest first. It refuses a valid history only if there's no dig, or
   the top isn't above every floor, and it always refuses those.
 
-The proofs don't show that a command finishes, or how soon. They also stop at these places, and the
-rest is only tested.
+The proofs don't show that a command finishes, or how soon. `volumes` is timed on large quarries,
+against their digs alone. The proofs also stop at these places, and the rest is only tested.
 - **The geometry.** The proofs take as given how a place becomes floating-point numbers, which side
   of a plane or of a dig's wall it's on, and where a tilt or a fault moves it. So the micrometre at
   a boundary is only tested, from both sides and across the whole map. The geometry is compared with
@@ -234,8 +235,8 @@ rest is only tested.
 - **Which holes `volumes` reads.** They're proved to be at the squares' centres, each once. That
   they include every centre which the dig reaches is only tested, against holes over a wider area.
 - **What goes in.** Reading the files and the command line is only tested. That includes refusing a
-  mistyped line, a bad outline or a bad fill, and giving a fill or an older core the dig that it
-  names.
+  mistyped line, a bad outline, a bad fill or a total's name, and giving a fill or an older core the
+  dig that it names.
 - **Where `T thick` is measured from.** The proofs take each bed's top as given. Working it out from
   a thickness is only tested, by examples and on random histories. That includes that taking the
   fills out of an accepted history leaves each bed's top where it was.
@@ -247,4 +248,5 @@ rest is only tested.
   and the exit codes are tested by examples.
 
 It's checked at run time that lengths and depths are in range, that a logged interval ends deeper
-than it starts, that a section has a width and a height, and that a cell is whole metres.
+than it starts, that a section has a width and a height, that a cell is whole metres, and that a
+plane or a wall doesn't lean past the vertical.

@@ -77,6 +77,11 @@ test "a centre on a shared wall counts for the older dig alone" {
     == ["west (total) 3.00", "east (total) 2.00", "(all) (total) 5.00"]
 }
 
+test "a wall through the squares' centres measures too much, as README.md says" {
+  history = "deposit a to 1\ndig pit to 0 wall 90 around 0.5 0.5  10.5 0.5  10.5 10.5  0.5 10.5"
+  expect measured(history, top: 1) == ["pit a 121.00", "pit (total) 121.00"]
+}
+
 test "a dig may have the name of the rocks' total, and a rock that of the digs'" {
   expect measured("deposit (all) to 1\ndig (total) to 0 {square}", top: 1)
     == ["(total) (all) 100.00", "(total) (total) 100.00"]
