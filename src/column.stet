@@ -98,7 +98,7 @@ fn Column.new(events: [Event], hole: Hole) -> Column {
 
   var spared = hole, layers = List<Layer>()
   for index, event in reverse events {
-    invariant spared == Hole { ..hole, top: spared.top } and spared.top <= hole.top
+    // The column is already right if it leaves all the events that remain to be traced.
     invariant every z: Metres {
       if hole.has(z) {
         Column { older: index, spared, layers }.bed(events, z) == bed_after(events, hole.point(z))

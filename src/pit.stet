@@ -43,7 +43,7 @@ pub fn Pit.distance_if_held(self, point: Point) -> F64? {
   @outline.distance_within(@reach(point.z), point.xy())
 }
 
-// The same, for a caller that goes down a hole and so needs its distance from the floor only once.
+// The same as `holds`, for a caller that goes down a hole and so needs its distance only once.
 pub fn Pit.holds_at(self, distance: F64, z: F64) -> Bool {
   is_higher(z, F64(@floor)) and distance <= @reach(z)
 }

@@ -1,6 +1,6 @@
 #!/bin/sh
-# Times `volumes` of the built program, $PROGRAM, on working quarries. Each has to take about as long
-# as its digs do alone. Processor times are compared, so a slow or busy machine makes no difference.
+# Times `volumes` of the built program, $PROGRAM, on working quarries. Each has to take about as
+# long as its digs do alone. Processor times are compared, so the machine's speed doesn't matter.
 set -eu
 
 cat > ground <<END
@@ -77,7 +77,8 @@ expect_quick benches --top 86 --cell 4
 
 write_quarry cuts '
   for (z = 60; z >= 30; z -= 10) for (x = 0; x < 300; x += 20) for (y = 0; y < 160; y += 20)
-    print "dig cut" z "_" x "_" y, "to", z, "wall 75 around", x, y, x + 20, y, x + 20, y + 20, x, y + 20'
+    print "dig cut" z "_" x "_" y, "to", z, "wall 75 around",
+      x, y, x + 20, y, x + 20, y + 20, x, y + 20'
 expect_table "879062688 60684" cuts --top 76 --cell 10
 expect_quick cuts --top 76 --cell 4
 
@@ -88,20 +89,23 @@ write_quarry lifts '
 expect_table "1468784664 1581" lifts --top 82 --cell 10
 expect_quick lifts --top 82 --cell 3
 
-# Random quarries, with few digs or many, plain or surveyed, and with all else that leaves the ground
-# where it is between them. Each awk has its own rand(), so they're drawn by hand.
+# Random quarries, with few digs or many, plain or surveyed, and with all else that leaves the
+# ground where it is between them. Each awk has its own rand(), so they're drawn by hand.
 for seed in 1 2 3 4 5 6 7 8; do
   write_quarry "random$seed" '
     state = '"$seed"' * 123456789
     digs = draw(5, 60); spread = draw(0, 150); corners = draw(4, 300); lifts = draw(0, 20)
     for (dig = 0; dig < digs; dig++) {
       z = draw(20, 60)
-      oval("d" dig, z, draw(50, 90), draw(0, spread), draw(0, spread), draw(10, 50), draw(10, 50), corners)
-      for (lift = draw(0, lifts); lift > 0; lift--) print "fill d" dig, "with spoil to", z += draw(1, 2)
+      oval("d" dig, z, draw(50, 90), draw(0, spread), draw(0, spread), draw(10, 50), draw(10, 50),
+        corners)
+      for (lift = draw(0, lifts); lift > 0; lift--)
+        print "fill d" dig, "with spoil to", z += draw(1, 2)
       other = draw(1, 12)
       if (other == 1) print "deposit silt to", draw(20, 70)
       if (other == 2) print "erode to", draw(60, 75)
-      if (other == 3) print "erode dip", draw(0, 5), "toward", draw(0, 360), "through 0 0", draw(60, 75)
+      if (other == 3)
+        print "erode dip", draw(0, 5), "toward", draw(0, 360), "through 0 0", draw(60, 75)
     }'
   expect_quick "random$seed" --top 80 --cell 6
 done

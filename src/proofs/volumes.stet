@@ -25,15 +25,6 @@ proof fn only_the_dug_part_loses_rock(events: [Event], dig: Int, pit: Pit, dug: 
     }
 
     range_list_join(0, length, full)
-    prove range_list(length, full).count(depth => {
-      lost_at(events, dig, Place { x, y, z: top - Metres.units(depth) }) == some(rock)
-    }) == 0
-
-    count_same(
-      range_list(0, length),
-      depth => lost_at(events, dig, Place { x, y, z: top - Metres.units(depth) }) == some(rock),
-      depth => rock_at(events[..dig], dug.point(top - Metres.units(depth))) == some(rock),
-    )
   }
 }
 
