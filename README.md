@@ -23,9 +23,9 @@ Write one event on each line, oldest first. A `#` starts a comment. This is exam
 
 | Event | What it does |
 |-|-|
-| `deposit ROCK to Z` | Fills every empty place up to that elevation. The first deposit goes down forever. |
+| `deposit ROCK to Z` | Fills every empty place up to that elevation, so it's thicker in hollows and missing on hills. The first deposit goes down forever. |
 | `deposit ROCK T thick` | The same, up to T above the level that a deposit or an `erode to` has just left. |
-| `tilt ANGLE toward BEARING about X Y Z` | Turns all the ground about a level line through the point, so that a level bed dips that way. Past 90, it's overturned. |
+| `tilt ANGLE toward BEARING about X Y Z` | Turns all the ground about a level line through the point, so that a level bed dips that way and keeps its thickness. Past 90, it's overturned. |
 | `fault SENSE SLIP dip ANGLE toward BEARING through X Y Z` | Slides the side above the plane along it. SENSE is `normal` (down the dip), `reverse` (up it), `left` or `right` (lateral). If the plane is vertical, the side that it dips toward slides. For oblique slip, write two faults on one plane. |
 | `erode to Z` | Takes away everything above that elevation. |
 | `erode dip ANGLE toward BEARING through X Y Z` | Takes away everything above a sloping plane. |
@@ -35,6 +35,11 @@ Write one event on each line, oldest first. A `#` starts a comment. This is exam
 X runs east, Y runs north and Z is the elevation, as the ground lay when the event happened. Lengths
 are in metres and angles in degrees, with at most two decimals. A bearing is clockwise from north,
 or one of the 16 compass points. A rock's name is one word, and can't be `empty` or `(total)`.
+
+**Thickness.** `T thick` is refused straight after a tilt, a fault, a sloping erosion, a dig or a
+fill, since those leave no level to measure from. Write `to Z` there. After an `erode to`, it's
+measured from that surface, even if a bed lies lower in a hollow. But an `erode to` that's above all
+the rock except backfill leaves no new level, though it still cuts the backfill.
 
 **Boundaries.** A point on a bed's top belongs to that bed, a point on an erosion surface isn't
 eroded, and a point on a fault belongs to the side that didn't slide. A point on a dig's floor
@@ -57,15 +62,13 @@ The walls bound a fill even where they stand in the air, or in another pit, and 
 So a fill can stand above the ground, or hang over a deeper cut. Like any bed, it never replaces
 rock that's already there, so a second fill lies on top of the first.
 
-The dig has to be on an earlier line, with no tilt or fault since, and Z has to be above its floor.
-A fill is refused if a deposit, or an earlier fill of the same dig, has already filled to its Z or
-higher. A later `erode to` below that level lowers it, and any later dig or sloping erosion cancels
-it. Other fills that lay nothing are accepted.
+The dig has to be on an earlier line, with no tilt or fault since, even one that doesn't move the
+pit. Z has to be above the dig's floor. A fill is refused if a deposit, or an earlier fill of the
+same dig, has already filled to its Z or higher. A later `erode to` below that level lowers it, and
+any later dig or sloping erosion cancels it. Other fills that lay nothing are accepted.
 
-A deposit straight after a fill needs `to Z` and not `T thick`, and may lie below the fill's top.
-An `erode to` that's above all the rock except backfill still cuts the backfill, but leaves no new
-level to measure from. Later events move and cut backfill like any rock, and its name counts as
-deposited on the fill's line.
+A later deposit may lie below a fill's top. Later events move and cut backfill like any rock. Its
+name counts as deposited on the fill's line, even if the fill lays nothing.
 
 ## Asking about it
 `at` names the rock at X Y Z, or prints `empty`. `trace` shows how it got there.
@@ -120,7 +123,8 @@ deposited on the fill's line.
       = limestone
       # mudstone
 
-`borehole` predicts a vertical hole, from its collar's X Y Z and its depth.
+`borehole` predicts a vertical hole, from its collar's X Y Z and its depth. If the collar is above
+the ground, the first interval is `empty`.
 
     $ quarry borehole examples/quarry.history 170 0 74 60
      from     to  thickness  top z  rock
