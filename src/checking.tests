@@ -2,6 +2,7 @@ import ./cores { read_cores }
 import ./geometry { Place }
 import ./language { read_history }
 import ./model { Site, Step, content_below, history_text }
+import ./tables { unpadded_lines }
 
 // What a piece of core is logged as. `faithful` is whatever the model has at the piece's top.
 type Entry = lost | faithful | empty | granite | shale
@@ -102,7 +103,7 @@ test "the report matches a model that looks at each centimetre of each core" (
   cores = read_cores(file, events)
   verdict = check(events, cores, Metres.units(tolerance))
   text = report(verdict, events, cores, Metres.units(tolerance))
-  expect text.lines().map(line => line.words().list().join(" ")) == expected
+  expect unpadded_lines(text) == expected
   expect verdict.agrees == rows.is_empty()
 }
 

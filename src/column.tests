@@ -1,7 +1,5 @@
 import ./language { read_history }
-import ./model { Amount, Cut, Rock, Site, Step, content_below, history_text }
-
-type FewSteps = List<Step> where it.size <= 6
+import ./model { Amount, Cut, FewSteps, Rock, Site, Step, content_below, history_text }
 
 // A random hole seldom meets a fill, so this one goes down in or beside a pit that has some.
 test "a hole has as much of each rock as the model finds, a centimetre at a time" (

@@ -1,5 +1,5 @@
 import ./language { read_history }
-import ./typos { with_a_letter_in_a_number }
+import ./typos { with_a_letter_in_a_number, with_a_word_missing_or_added }
 
 fn read(text: Str) -> List<Core> {
   read_cores(
@@ -59,16 +59,10 @@ test "an interval has to be below the last one, and not just the first" {
 test "a line with a word missing, or one too many, is refused" {
   index = each(1, 2)
   lines: List<Text> = ["core A at 0 0 0\n0 1 marl", "core B at 1 2 3", "4 5 chalk"]
-  words = lines[index].words().list()
-  for position in 0..words.size {
-    var fewer = copy words, more = copy words
-    _ = fewer.remove(position)
-    more.insert(position, "7")
-    for mistyped in [fewer.join(" "), more.join(" ")] {
-      var file = copy lines
-      file[index] = mistyped
-      expect refusal(file.join("\n")).starts_with("{index + 2}: ")
-    }
+  for mistyped in with_a_word_missing_or_added(lines[index]) {
+    var file = copy lines
+    file[index] = mistyped
+    expect refusal(file.join("\n")).starts_with("{index + 2}: ")
   }
 }
 

@@ -3,9 +3,9 @@ import vectors { vec3 }
 import ./drafts { Entry, Level, Site, draft_lines, newest_dig, opening }
 import ./history { rock_at }
 import ./model {
-  Amount, Cut, Grain, Life, Rock, Small, Spot, Step, history_text, life_at, run_forward,
+  Amount, Cut, FewSteps, Grain, Life, Rock, Small, Spot, Step, history_text, life_at, run_forward,
 }
-import ./typos { with_a_letter_in_a_number }
+import ./typos { with_a_letter_in_a_number, with_a_word_missing_or_added }
 
 fn rock(text: Str, x: Metres, y: Metres, z: Metres) -> Text {
   events = read_history(text).events
@@ -400,13 +400,8 @@ test "a line with a word missing, or one too many, is refused" {
   lines = every_statement.lines()
   index = each(0..8)
   before = lines[..index].map(line => "{line}\n").join("")
-  words = lines[index].words().list()
-  for position in 0..words.size {
-    var fewer = copy words, more = copy words
-    _ = fewer.remove(position)
-    more.insert(position, "7")
-    expect refusal(before + fewer.join(" ")).starts_with("{index + 1}: ")
-    expect refusal(before + more.join(" ")).starts_with("{index + 1}: ")
+  for mistyped in with_a_word_missing_or_added(lines[index]) {
+    expect refusal(before + mistyped).starts_with("{index + 1}: ")
   }
 }
 
@@ -456,8 +451,6 @@ test "tracing backward finds what running the history forward put there" (
     expect (rock_at(events, vec3(grain.x, grain.y, grain.z)) else "empty") == content
   }
 }
-
-type FewSteps = List<Step> where it.size <= 6
 
 // A random point seldom meets a fill, so this follows every whole metre in and around one.
 test "the ground in and around a fill is what running the history forward put there" (

@@ -2,6 +2,7 @@
 import server/scenarios { CommandResult, run_command, start_command, write_file }
 import ./geometry { Metres }
 import ./model { Amount, Site, Step, content_at, content_below, history_text }
+import ./tables { unpadded_lines }
 
 const example: [u8] = embed "../examples/quarry.history"
 
@@ -14,10 +15,6 @@ fn with_tool(scene: fn()) {
 
 fn refused(message: Str) -> CommandResult {
   CommandResult { exit_code: 2, stderr: "quarry: {message}\n" }
-}
-
-fn unpadded_lines(text: Str) -> List<Text> {
-  text.lines().map(line => line.words().list().join(" "))
 }
 
 test "at names the rock at a point" with scenarios {

@@ -37,6 +37,9 @@ pub type Step =
   | dig(Cut)
   | fill(Rock, depth: Amount, choice: u8)
 
+// For tests that try many points in each history.
+pub type FewSteps = List<Step> where it.size <= 6
+
 pub fn Step.moves(self) -> Bool { self is :tilt(_, _) | :fault(_, _, _) }
 
 // Returns the index of the dig that the step at `index` fills, which is one of those since the last

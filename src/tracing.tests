@@ -1,10 +1,10 @@
 import ./language { read_history }
 import ./model { Grain, Site, Step, history_text, life_at }
+import ./tables { unpadded_lines }
 
 // Returns the lines below the heading, without their padding.
 fn traced(history: Str, today: Place) -> List<Text> {
-  text = report(read_history(history), today)
-  text.lines()[1..].map(line => line.words().list().join(" "))
+  unpadded_lines(report(read_history(history), today))[1..]
 }
 
 test "an erosion is asked about the point where it lay at the time" {

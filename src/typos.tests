@@ -14,3 +14,17 @@ pub fn with_a_letter_in_a_number(line: Str) -> List<Text> {
 
   mistyped
 }
+
+// Returns each way to leave out one word, or to put a stray number before one.
+pub fn with_a_word_missing_or_added(line: Str) -> List<Text> {
+  words = line.words().list()
+  var mistyped = List<Text>()
+  for position in 0..words.size {
+    var fewer = copy words, more = copy words
+    _ = fewer.remove(position)
+    more.insert(position, "7")
+    mistyped += [fewer.join(" "), more.join(" ")]
+  }
+
+  mistyped
+}

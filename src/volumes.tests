@@ -1,11 +1,11 @@
 import ./borehole { rock_at_depth }
 import ./language { read_history }
-import ./model { Amount, Cut, Small, Spot, Step, history_text }
+import ./model { Amount, Cut, FewSteps, Small, Spot, Step, history_text }
+import ./tables { unpadded_lines }
 
 // Returns the lines below the heading, without their padding.
 fn measured(history: Str, top: Length, cell: Cell = 1) -> List<Text> {
-  text = report(read_history(history).events, Survey { top, cell })
-  text.lines()[1..].map(line => line.words().list().join(" "))
+  unpadded_lines(report(read_history(history).events, Survey { top, cell }))[1..]
 }
 
 const square = "wall 90 around 0 0  10 0  10 10  0 10"
@@ -129,7 +129,6 @@ test "the farthest holes of the widest pit can be read" {
   }
 }
 
-type Steps = List<Step> where it.size <= 6
 type Centimetres = Int where 1 <= it <= 30
 
 // Moves a dig near the origin, with its floor at `level` or a metre below it. Then digs overlap,
@@ -169,7 +168,7 @@ fn expected_rows(name: Str, lost: [Text], key: [Text], cell: Amount) -> List<Tex
 }
 
 test "the volumes are what holes show just before each dig and not just after it" (
-  earlier: Steps,
+  earlier: FewSteps,
   last: Cut,
   level: Small,
   rise: Centimetres,
