@@ -1,14 +1,14 @@
 import ./cores { read_cores }
 import ./geometry { Place }
 import ./language { read_history }
-import ./model { Site, Step, content_below, history_text }
+import ./model { FineSpot, Step, content_below, history_text }
 import ./tables { unpadded_lines }
 
 // What a piece of core is logged as. `faithful` is whatever the model has at the piece's top.
-type Entry = lost | faithful | empty | granite | shale
+type LoggedAs = lost | faithful | empty | granite | shale
 type Centimetres = Int where 1 <= it <= 40
 type Tolerance = Int where 0 <= it <= 40
-type Pieces = List<(Entry, Centimetres)> where it.size <= 12
+type Pieces = List<(LoggedAs, Centimetres)> where it.size <= 12
 
 // One centimetre of a core, with what was drilled and what the model predicts.
 data Sample { depth: Int, piece: Int, drilled: Text, predicted: Text }
@@ -18,11 +18,16 @@ fn samples_of(steps: [Step], collar: Place, pieces: Pieces) -> List<Sample> {
   var samples = List<Sample>(), top = 0
 
   // Every core has to have an interval.
-  for piece, (entry, length) in pieces + [(Entry.faithful, 1)] {
-    drilled: Text = if entry == :faithful { content_below(steps, collar, top) } else { entry.name }
+  for piece, (logged_as, length) in pieces + [(LoggedAs.faithful, 1)] {
+    drilled: Text = if logged_as == :faithful {
+      content_below(steps, collar, top)
+    } else {
+      logged_as.name
+    }
+
     for depth in top..top + length {
       predicted = content_below(steps, collar, depth)
-      if entry != :lost { samples.push(Sample { depth, piece, drilled, predicted }) }
+      if logged_as != :lost { samples.push(Sample { depth, piece, drilled, predicted }) }
     }
 
     top += length
@@ -51,13 +56,13 @@ fn chosen_dig(steps: [Step], choice: u8?) -> Int? {
 
 test "the report matches a model that looks at each centimetre of each core" (
   steps: List<Step>,
-  holes: [(Site, Pieces, u8?); 3],
+  holes: [(FineSpot, Pieces, u8?); 3],
   given: Tolerance?,
 ) {
   tolerance = given else 0
   var file = "", rows = List<Text>(), logged = 0, disagreeing = 0, tolerated = 0
-  for number, (site, pieces, choice) in holes {
-    collar = site.place()
+  for number, (spot, pieces, choice) in holes {
+    collar = spot.place()
     dig = chosen_dig(steps, choice)
     samples = samples_of(steps[..(dig else steps.size)], collar, pieces)
     logged += samples.size

@@ -1,7 +1,7 @@
 // These tests run the real main on a simulated machine.
 import server/scenarios { CommandResult, run_command, start_command, write_file }
 import ./geometry { Metres }
-import ./model { Amount, Site, Step, content_at, content_below, history_text }
+import ./model { Amount, FineSpot, Step, content_at, content_below, history_text }
 import ./tables { unpadded_lines }
 
 const example: [u8] = embed "../examples/quarry.history"
@@ -29,11 +29,11 @@ test "at names the rock at a point" with scenarios {
   })
 }
 
-test "at agrees with the model" (steps: List<Step>, sites: [Site; 4]) with scenarios {
+test "at agrees with the model" (steps: List<Step>, spots: [FineSpot; 4]) with scenarios {
   with_tool(() => {
     write_file("generated", history_text(steps))
-    for site in sites {
-      place = site.place()
+    for spot in spots {
+      place = spot.place()
       expect run_command("at generated {place.x} {place.y} {place.z}")
         == CommandResult { stdout: "{content_at(steps, place)}\n" }
     }
@@ -157,10 +157,10 @@ test "at, borehole and check find one contact, on every side of the origin" with
 
 test "a printed borehole has the model's rock at every centimetre" (
   steps: List<Step>,
-  site: Site,
+  spot: FineSpot,
   metres: Amount,
 ) with scenarios {
-  collar = site.place()
+  collar = spot.place()
   rocks = List.filled_by(metres * 100, depth => content_below(steps, collar, depth))
   var expected: List<Text> = ["from to thickness top z rock"], from = Metres(0)
   for run in rocks.chunks_by(rock => rock) {

@@ -63,9 +63,9 @@ fn cut_at(steps: [Step], index: Int) -> Cut {
 pub fn Spot.place(self) -> Place { Place { x: Metres(@x), y: Metres(@y), z: Metres(@z) } }
 
 // A place that's usually off the grid of whole metres.
-pub data Site { spot: Spot, centimetres: Spot }
+pub data FineSpot { spot: Spot, centimetres: Spot }
 
-pub fn Site.place(self) -> Place {
+pub fn FineSpot.place(self) -> Place {
   Place {
     x: Metres(@spot.x) + Metres.units(@centimetres.x),
     y: Metres(@spot.y) + Metres.units(@centimetres.y),

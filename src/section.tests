@@ -1,5 +1,5 @@
 import ./language { read_history }
-import ./model { Site, Spot, Step, content_at, history_text }
+import ./model { FineSpot, Spot, Step, content_at, history_text }
 
 fn drawing(history: Str, section: Section) -> Text {
   var text = ""
@@ -85,8 +85,8 @@ fn along(first: Metres, last: Metres, index: Int, gaps: Gaps) -> Metres {
 
 test "a section in any direction, on an uneven grid, shows the model's rocks" (
   steps: List<Step>,
-  left: Site,
-  right: Site,
+  left: FineSpot,
+  right: FineSpot,
   across: Gaps,
   down: Gaps,
 ) {

@@ -1,5 +1,5 @@
 import ./language { read_history }
-import ./model { Grain, Site, Step, history_text, life_at }
+import ./model { Grain, FineSpot, Step, history_text, life_at }
 import ./tables { unpadded_lines }
 
 // Returns the lines below the heading, without their padding.
@@ -50,11 +50,11 @@ fn expect_position(printed: Str, grain: Grain) {
   }
 }
 
-test "a trace is the model's run in reverse" (steps: List<Step>, sites: [Site; 4]) {
+test "a trace is the model's run in reverse" (steps: List<Step>, spots: [FineSpot; 4]) {
   history = history_text(steps)
   statements = history.lines()
-  for site in sites {
-    today = site.place()
+  for spot in spots {
+    today = spot.place()
     life = life_at(steps, today)
     rows = traced(history, today)
     expect rows.size == statements.size - life.cause + 2
