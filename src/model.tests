@@ -42,17 +42,32 @@ pub type FewSteps = List<Step> where it.size <= 6
 
 pub fn Step.moves(self) -> Bool { self is :tilt(_, _) | :fault(_, _, _) }
 
-// Returns the index of the dig that the step at `index` fills, which is one of those since the last
-// tilt or fault. If there's none, that step is a plain deposit.
-fn filled_dig(steps: [Step], index: Int) -> Int? {
-  :fill(_, _, choice) = steps[index] else return none
+// Returns the indexes of the digs that a fill after these steps may go in, newest first. They're
+// the ones since the last tilt or fault.
+fn fillable_digs(steps: [Step]) -> List<Int> {
   var digs = List<Int>()
-  for earlier, step in reverse steps[..index] {
+  for index, step in reverse steps {
     if step.moves() { break }
-    if step is :dig(_) { digs.push(earlier) }
+    if step is :dig(_) { digs.push(index) }
   }
 
-  if digs.is_empty() { none } else { digs[Int(choice) % digs.size] }
+  digs
+}
+
+// A generated fill may have no dig to go in, and the reader would refuse it. This makes each of
+// those a deposit, so that the rest of the model can take every fill to have a dig.
+fn with_stray_fills_as_deposits(generated: [Step]) -> List<Step> {
+  List.filled_by(generated.size, index => match generated[index] {
+    :fill(rock, depth, _) if fillable_digs(generated[..index]).is_empty() => :deposit(rock, depth)
+    step => step
+  })
+}
+
+// Returns the index of the dig that the fill at `index` goes in.
+fn filled_dig(steps: [Step], index: Int) -> Int {
+  :fill(_, _, choice) = steps[index] else panic("the step is a fill")
+  digs = fillable_digs(steps[..index])
+  digs[Int(choice) % digs.size]
 }
 
 fn cut_at(steps: [Step], index: Int) -> Cut {
@@ -80,10 +95,10 @@ const basement_top = -4
 // come between.
 fn deposit_top(steps: [Step], index: Int) -> Int {
   var top = basement_top
-  for earlier, step in steps[..=index] {
+  for step in steps[..=index] {
     match step {
       :deposit(_, rise) => top += rise
-      :fill(_, rise, _) => if filled_dig(steps, earlier) is none { top += rise }
+      :fill(_, _, _) => {}
       :erode(z) => top = min(top, z)
       else => top = basement_top
     }
@@ -94,16 +109,17 @@ fn deposit_top(steps: [Step], index: Int) -> Int {
 
 // A fill's top is its depth above the floor, unless the pit's already filled that high and so it
 // would be refused. Then it's that far above what's there.
-fn fill_top(steps: [Step], index: Int, dig: Int) -> Int {
+fn fill_top(steps: [Step], index: Int) -> Int {
   :fill(_, depth, _) = steps[index] else panic("the step is a fill")
+  dig = filled_dig(steps, index)
   floor = cut_at(steps, dig).centre.z
   var full = floor, eroded = Int.max_value()
   for earlier, step in reverse steps[..index] {
     match step {
       :deposit(_, _) => full = max(full, min(eroded, deposit_top(steps, earlier)))
       :erode(z) => eroded = min(eroded, z)
-      :fill(_, _, _) => if filled_dig(steps, earlier) == some(dig) {
-        full = max(full, min(eroded, fill_top(steps, earlier, dig)))
+      :fill(_, _, _) => if filled_dig(steps, earlier) == dig {
+        full = max(full, min(eroded, fill_top(steps, earlier)))
         break  // It's higher than all before it.
       }
       else => break
@@ -121,7 +137,8 @@ fn tilt_angle(hinge: Surface, is_overturned: Bool) -> Int {
   if is_overturned { hinge.dip + 90 } else { hinge.dip }
 }
 
-pub fn history_text(steps: [Step]) -> Text {
+pub fn history_text(generated: [Step]) -> Text {
+  steps = with_stray_fills_as_deposits(generated)
   var text = "deposit granite to {basement_top}\n"
   for index, step in steps {
     text += match step {
@@ -136,10 +153,8 @@ pub fn history_text(steps: [Step]) -> Text {
         corners = List.filled_by(8, arm => "{cut.corner(arm).0} {cut.corner(arm).1}").join(" ")
         "dig cut{index} to {cut.centre.z} wall {cut.wall} around {corners}\n"
       }
-      :fill(rock, _, _) => match filled_dig(steps, index) {
-        some(dig) => "fill cut{dig} with {rock.name} to {fill_top(steps, index, dig)}\n"
-        none => "deposit {rock.name} to {deposit_top(steps, index)}\n"
-      }
+      :fill(rock, _, _) =>
+        "fill cut{filled_dig(steps, index)} with {rock.name} to {fill_top(steps, index)}\n"
     }
   }
 
@@ -217,13 +232,14 @@ fn is_eroded(grain: Grain, step: Step) -> Bool {
   }
 }
 
-// Returns true if the deposit or the fill at `index` reaches a grain.
+// Returns true if the step at `index` lays rock at a grain, provided that it's empty.
 fn is_covered(grain: Grain, steps: [Step], index: Int) -> Bool {
-  if filled_dig(steps, index) is some(dig) {
-    return cut_at(steps, dig).empties(grain) and grain.z <= F64(fill_top(steps, index, dig)) + 1e-6
+  match steps[index] {
+    :deposit(_, _) => grain.z <= F64(deposit_top(steps, index)) + 1e-6
+    :fill(_, _, _) => cut_at(steps, filled_dig(steps, index)).empties(grain)
+      and grain.z <= F64(fill_top(steps, index)) + 1e-6
+    :erode(_) | :bevel(_) | :dig(_) | :tilt(_, _) | :fault(_, _, _) => false
   }
-
-  grain.z <= F64(deposit_top(steps, index)) + 1e-6
 }
 
 // Returns where a step leaves a grain. With a `sign` of -1, the step is taken in reverse.
@@ -264,7 +280,8 @@ fn carried(grain: Grain, step: Step, sign: Int = 1) -> Grain {
 pub data Life { path: List<Grain>, content: Text, cause: Int }
 
 // Follows a place that's at `start` before any step.
-pub fn run_forward(steps: [Step], start: Grain) -> Life {
+pub fn run_forward(generated: [Step], start: Grain) -> Life {
+  steps = with_stray_fills_as_deposits(generated)
   var grain = start, life = Life { path: [start], content: "empty", cause: 0 }
   if start.z <= F64(basement_top) + 1e-6 { life = Life { ..life, content: "granite", cause: 1 } }
   for index, step in steps {
