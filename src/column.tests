@@ -1,5 +1,5 @@
 import ./language { read_history }
-import ./model { Amount, Cut, FewSteps, Rock, FineSpot, Step, content_below, history_text }
+import ./model { Amount, Cut, FewSteps, FineSpot, Rock, Step, content_below, history_text }
 
 // A random hole seldom meets a fill, so this one goes down in or beside a pit that has some.
 test "a hole has as much of each rock as the model finds, a centimetre at a time" (

@@ -1,43 +1,21 @@
 // These tests run the real main on a simulated machine.
 import server/scenarios { CommandResult, run_command, start_command, write_file }
 import ./geometry { Metres }
-import ./model { Amount, FineSpot, Step, content_at, content_below, history_text }
+import ./samples {
+  beds, example, example_cores, example_pit, example_pit_cores, small_pit, two_pits,
+}
 import ./tables { unpadded_lines }
 
-const example: [u8] = embed "../examples/quarry.history"
-
-fn with_tool(scene: fn()) {
+// Runs a scene in which the example history is saved as "history".
+pub fn with_tool(scene: fn()) {
   scenarios.run(main, autostart: false, () => {
     write_file("history", example)
     scene()
   })
 }
 
-fn refused(message: Str) -> CommandResult {
+pub fn refused(message: Str) -> CommandResult {
   CommandResult { exit_code: 2, stderr: "quarry: {message}\n" }
-}
-
-test "at names the rock at a point" with scenarios {
-  with_tool(() => {
-    // By hand, the tilt and the fault leave the oolite's top at 56.232 here.
-    expect run_command("at history 0 0 56.23") == CommandResult { stdout: "oolite\n" }
-    expect run_command("at history 0 0 56.24") == CommandResult { stdout: "sandstone\n" }
-    expect run_command("at history 0 0 66") == CommandResult { stdout: "sandstone\n" }
-    expect run_command("at history 0 0 66.01") == CommandResult { stdout: "gravel\n" }
-    expect run_command("at history 0 0 75.01") == CommandResult { stdout: "empty\n" }
-    expect run_command("at history -5 -5 -500") == CommandResult { stdout: "mudstone\n" }
-  })
-}
-
-test "at agrees with the model" (steps: List<Step>, spots: [FineSpot; 4]) with scenarios {
-  with_tool(() => {
-    write_file("generated", history_text(steps))
-    for spot in spots {
-      place = spot.place()
-      expect run_command("at generated {place.x} {place.y} {place.z}")
-        == CommandResult { stdout: "{content_at(steps, place)}\n" }
-    }
-  })
 }
 
 test "a file that can't be used is reported" with scenarios {
@@ -79,65 +57,6 @@ test "a length that's out of range on the command line is refused with the limit
   })
 }
 
-test "trace shows each event that's undone, and the one that made the rock" with scenarios {
-  expected = """
-    line  undone                                               x     y      z
-          (today)                                           0.00  0.00  50.00
-      11  erode dip 2 toward E through 0 0 78
-      10  deposit gravel 9 thick
-       9  erode to 66
-       8  fault normal 15 dip 60 toward W through 180 0 50  7.50  0.00  62.99
-       7  tilt 8 toward ESE about 0 0 50                    5.77  0.72  63.83
-       6  deposit sandstone 40 thick
-    oolite, from line 5: deposit oolite 12 thick
-    """
-  with_tool(() => {
-    expect run_command("trace history 0 0 50") == CommandResult { stdout: "{expected}\n" }
-  })
-}
-
-test "trace takes each coordinate as it's given" with scenarios {
-  with_tool(() => {
-    expect unpadded_lines(run_command("trace history -1 -2 -3").stdout)[1]
-      == "(today) -1.00 -2.00 -3.00"
-  })
-}
-
-test "trace says why a point is empty" with scenarios {
-  with_tool(() => {
-    write_file("one", "deposit a to 1")
-    expect run_command("trace history 0 0 76").stdout.ends_with("empty, from line 9: erode to 66\n")
-    expect run_command("trace one 0 0 2").stdout
-      .ends_with("empty, since no deposit ever reached it\n")
-  })
-}
-
-test "trace doesn't blame an erosion that found the point already empty" with scenarios {
-  with_tool(() => {
-    // Both are above the surface on line 11, but the gravel that it cut only went up to 75.
-    expect run_command("trace history 0 0 79").stdout.ends_with("empty, from line 9: erode to 66\n")
-    expect run_command("trace history 0 0 500").stdout
-      .ends_with("empty, since no deposit ever reached it\n")
-  })
-}
-
-test "borehole lists the intervals from the collar down" with scenarios {
-  expected = """
-     from     to  thickness  top z  rock
-     0.00   1.94       1.94  74.00  empty
-     1.94   8.00       6.06  72.06  gravel
-     8.00  39.85      31.85  66.00  sandstone
-    39.85  41.33       1.48  34.15  oolite
-    41.33  42.04       0.71  32.67  marl
-    42.04  60.00      17.96  31.96  limestone
-    """
-  with_tool(() => {
-    expect run_command("borehole history 170 0 74 60") == CommandResult { stdout: "{expected}\n" }
-    expect run_command("borehole history 170 0 74 0")
-      == refused("DEPTH: has to be more than 0 (see --help)")
-  })
-}
-
 // The bed's top is at z = -(x + 2y), to the nearest centimetre, so no two of these holes are alike.
 const dipping_bed = "deposit a to 0\ndeposit b to 99\ntilt 65.91 toward 26.57 about 0 0 0"
 
@@ -155,139 +74,12 @@ test "at, borehole and check find one contact, on every side of the origin" with
   })
 }
 
-test "a printed borehole has the model's rock at every centimetre" (
-  steps: List<Step>,
-  spot: FineSpot,
-  metres: Amount,
-) with scenarios {
-  collar = spot.place()
-  rocks = List.filled_by(metres * 100, depth => content_below(steps, collar, depth))
-  var expected: List<Text> = ["from to thickness top z rock"], from = Metres(0)
-  for run in rocks.chunks_by(rock => rock) {
-    to = from + Metres.units(run.size)
-    expected.push("{from} {to} {to - from} {collar.z - from} {run[0]}")
-    from = to
-  }
-
-  with_tool(() => {
-    write_file("generated", history_text(steps))
-    result = run_command("borehole generated {collar.x} {collar.y} {collar.z} {metres}")
-    expect unpadded_lines(result.stdout) == expected
-  })
-}
-
-test "section draws between two places" with scenarios {
-  with_tool(() => {
-    result = run_command("section history --from -50 -1 --to 250 -1 --top 80 --bottom -20 --rows 2")
-    expect result.exit_code == 0
-    expect result.stdout.lines()[3..5] == [" 80.00 |", "-20.00 |{"#".repeat(61)}"]
-  })
-}
-
-test "a section runs from left to right, on 61 by 21 points unless it's told" with scenarios {
-  with_tool(() => {
-    result = run_command("section history --from 0 0 --to 300 0 --top 80 --bottom 0")
-    lines = result.stdout.lines()
-    expect lines[..2]
-      == ["From (0.00, 0.00) to (300.00, 0.00)", "Columns are 5 m apart, and rows 4 m"]
-    expect lines[5] == "72.00 |{"+".repeat(35)}"
-  })
-}
-
-test "a section of more rocks than there are symbols is refused" with scenarios {
-  with_tool(() => {
-    write_file("many", List.filled_by(3000, bed => "deposit rock{bed} to {bed}\n").join(""))
-    expect run_command("section many --from 0 0 --to 1 0 --top 1 --bottom 0")
-      == refused("the history has more rocks than there are symbols to draw with")
-  })
-}
-
-test "a section needs a width and a height" with scenarios {
-  (options, message) = each(
-    ("--to 0 0 --top 9", "--from and --to have to be different places"),
-    ("--to 5 0 --top 0", "--top has to be above --bottom"),
-    ("--to 5 0 --top 9 --columns 1", "--columns: has to be at least 2"),
-  )
-  with_tool(() => {
-    expect run_command("section history --from 0 0 --bottom 0 {options}")
-      == refused("{message} (see --help)")
-  })
-}
-
-const beds = "deposit mudstone to 36\ndeposit limestone 18 thick\ndeposit gravel 2.5 thick\n"
-
-test "a hole beyond a pit's corner passes through backfill, and then the wall" with scenarios {
-  expected = """
-     from     to  thickness  top z  rock
-     0.00  12.00      12.00  60.00  empty
-    12.00  15.01       3.01  48.00  spoil
-    15.01  24.00       8.99  44.99  limestone
-    24.00  30.00       6.00  36.00  mudstone
-    """
-  with_tool(() => {
-    write_file(
-      "pit",
-      "{beds}dig pit to 40 wall 45 around 0 0  20 0  20 20  0 20\ndeposit spoil to 48",
-    )
-    expect run_command("borehole pit 23 24 60 30") == CommandResult { stdout: "{expected}\n" }
-  })
-}
-
-test "cuts that share a wall leave no film between them" with scenarios {
-  history = """
-    deposit limestone to 4
-    dig a to 2 wall 90 around 2 0  5 0  5 9  2 9
-    dig b to 1 wall 90 around 5 0  8 0  8 9  5 9
-    """
-  expected = """
-    From (0.00, 4.00) to (10.00, 4.00)
-    Columns are 1 m apart, and rows 1 m
-
-    4.00 |##       ##
-    3.00 |##       ##
-    2.00 |#####    ##
-    1.00 |###########
-    0.00 |###########
-          +---------+
-          0         10
-
-      # limestone
-    """
-  with_tool(() => {
-    write_file("pit", history)
-    expect run_command("section pit --from 0 4 --to 10 4 --top 4 --bottom 0 --columns 11 --rows 5")
-      == CommandResult { stdout: "{expected}\n" }
-  })
-}
-
-test "trace names the dig that took the rock, after a fault has moved the hollow" with scenarios {
-  history = """
-    deposit limestone to 50
-    dig old to 40 wall 90 around 0 0 9 0 0 9
-    dig new to 30 wall 90 around 0 0 9 0 0 9
-    fault normal 8 dip 90 toward E through 1 0 0
-    """
-  expected = """
-    line  undone                                           x     y      z
-          (today)                                       2.00  2.00  35.00
-       4  fault normal 8 dip 90 toward E through 1 0 0  2.00  2.00  43.00
-       3  dig new to 30 wall 90 around 0 0 9 0 0 9
-    empty, from line 2: dig old to 40 wall 90 around 0 0 9 0 0 9
-    """
-  with_tool(() => {
-    write_file("pit", history)
-    expect run_command("trace pit 2 2 35") == CommandResult { stdout: "{expected}\n" }
-  })
-}
-
 test "an outline that touches itself is refused with its line's number" with scenarios {
   with_tool(() => {
     write_file("pit", "{beds}dig pit to 40 wall 70 around 0 0  20 0  20 20  10 0  0 20")
     expect run_command("at pit 0 0 0") == refused("pit:4: the outline touches itself at 10.00 0.00")
   })
 }
-
-const example_cores: [u8] = embed "../examples/quarry.cores"
 
 type NotAscii = u8 where it >= 0x80
 
@@ -530,83 +322,6 @@ test "volumes needs a dig, a top above every floor and a whole cell" with scenar
   })
 }
 
-test "a fill leaves the other pits open" with scenarios {
-  history = """
-    deposit limestone to 4
-    dig a to 1 wall 90 around 1 0  3 0  3 9  1 9
-    dig b to 1 wall 90 around 6 0  9 0  9 9  6 9
-    fill a with spoil to 3
-    """
-  expected = """
-    From (0.00, 4.00) to (10.00, 4.00)
-    Columns are 1 m apart, and rows 1 m
-
-    4.00 |#   ##    #
-    3.00 |#===##    #
-    2.00 |#===##    #
-    1.00 |###########
-    0.00 |###########
-          +---------+
-          0         10
-
-      = spoil
-      # limestone
-    """
-  with_tool(() => {
-    write_file("pit", history)
-    expect run_command("section pit --from 0 4 --to 10 4 --top 4 --bottom 0 --columns 11 --rows 5")
-      == CommandResult { stdout: "{expected}\n" }
-  })
-}
-
-test "a fill follows sloping walls, and later deposits go around and over it" with scenarios {
-  history = """
-    deposit mudstone to 36
-    deposit limestone 18 thick
-    deposit gravel 2.5 thick
-    dig pit to 40 wall 45 around 0 0  20 0  20 20  0 20
-    fill pit with spoil to 48
-    deposit silt to 46
-    deposit soil 3 thick
-    """
-  expected = """
-     from     to  thickness  top z  rock
-     0.00  11.00      11.00  60.00  empty
-    11.00  12.00       1.00  49.00  soil
-    12.00  15.01       3.01  48.00  spoil
-    15.01  24.00       8.99  44.99  limestone
-    24.00  30.00       6.00  36.00  mudstone
-    """
-  with_tool(() => {
-    write_file("pit", history)
-    expect run_command("borehole pit 23 24 60 30") == CommandResult { stdout: "{expected}\n" }
-  })
-}
-
-test "trace names the fill that laid the rock, after a fault has moved it" with scenarios {
-  history = """
-    deposit limestone to 50
-    dig old to 40 wall 90 around 0 0 9 0 0 9
-    fill old with spoil to 45
-    fault normal 8 dip 90 toward E through 1 0 0
-    """
-  expected = """
-    line  undone                                           x     y      z
-          (today)                                       2.00  2.00  35.00
-       4  fault normal 8 dip 90 toward E through 1 0 0  2.00  2.00  43.00
-    spoil, from line 3: fill old with spoil to 45
-    """
-  with_tool(() => {
-    write_file("pit", history)
-    expect run_command("trace pit 2 2 35") == CommandResult { stdout: "{expected}\n" }
-  })
-}
-
-const two_pits = """
-  dig old to 40 wall 90 around 0 0  10 0  10 10  0 10
-  dig new to 44 wall 90 around 20 0  30 0  30 10  20 10
-  """
-
 test "volumes charges spoil only to the dig that goes through the fill" with scenarios {
   later = """
     fill old with spoil to 48
@@ -683,50 +398,6 @@ test "a fill that can't be made is refused with its line's number" with scenario
   })
 }
 
-const small_pit = "deposit limestone to 50\ndig p to 40 wall 90 around 0 0  10 0  10 10  0 10\n"
-
-test "an erosion that cuts only backfill doesn't thicken the next bed" with scenarios {
-  later = """
-    fill p with spoil to 60
-    deposit silt to 52
-    erode to 58
-    deposit soil 2 thick
-    fill p with clay to 59
-    """
-  expected = """
-    From (5.00, 5.00) to (15.00, 5.00)
-    Columns are 1 m apart, and rows 1 m
-
-    60.00 |
-    59.00 |~~~~~~
-    58.00 |======
-    57.00 |======
-    56.00 |======
-    55.00 |======
-    54.00 |======ooooo
-    53.00 |======ooooo
-    52.00 |======:::::
-    51.00 |======:::::
-    50.00 |======#####
-           +---------+
-           0         10
-
-      ~ clay
-      o soil
-      : silt
-      = spoil
-      # limestone
-    """
-  with_tool(() => {
-    write_file("pit", small_pit + later)
-    expect run_command("at pit 1000 0 54").stdout == "soil\n"
-    expect run_command("at pit 1000 0 54.01").stdout == "empty\n"
-    expect run_command(
-      "section pit --from 5 5 --to 15 5 --top 60 --bottom 50 --columns 11 --rows 11"
-    ) == CommandResult { stdout: "{expected}\n" }
-  })
-}
-
 test "an erosion that cuts only backfill leaves no level after a fill" with scenarios {
   later = "deposit silt to 52\nfill p with spoil to 60\nerode to 58\ndeposit soil 2 thick"
   with_tool(() => {
@@ -757,9 +428,6 @@ test "the names of the totals are refused with the line's number" with scenarios
   })
 }
 
-const example_pit: [u8] = embed "../examples/pit.history"
-const example_pit_cores: [u8] = embed "../examples/pit.cores"
-
 test "the example pit agrees with its cores, and has the volumes in README.md" with scenarios {
   with_tool(() => {
     write_file("pit", example_pit)
@@ -773,14 +441,6 @@ test "the example pit agrees with its cores, and has the volumes in README.md" w
       "(all) limestone 4858.23",
       "(all) (total) 131140.90",
     ]
-  })
-}
-
-test "the example pit's backfill is a fill" with scenarios {
-  with_tool(() => {
-    write_file("pit", example_pit)
-    expect run_command("trace pit 40 20 34").stdout
-      .ends_with("spoil, from line 14: fill bench with spoil to 34\n")
   })
 }
 
