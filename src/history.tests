@@ -1,5 +1,7 @@
 import vectors { vec3 }
 import ./geometry { Degrees, Length, Metres, Place, Slope, level }
+import ./language { read_history }
+import ./model { Amount, Cut, FewSteps, Grain, Life, Rock, Spot, Step, history_text, run_forward }
 import ./outline { Corner, Outline }
 
 fn level_at(z: Metres) -> Plane { Plane(Place { x: 0, y: 0, z }, level) }
@@ -105,4 +107,39 @@ test "contacts stay put through many tilts, anywhere on the map" (
 
   expect rock_at(events, Place { x, y: y + 50, z: 0 }.point()) == some("shale")
   expect rock_at(events, Place { x, y: y + 50, z: 0.01 }.point()) == some("lime")
+}
+
+test "tracing backward finds what running the history forward put there" (
+  steps: List<Step>,
+  starts: List<Spot>,
+) {
+  events = read_history(history_text(steps)).events
+  for start in starts {
+    Life { path, content, .. } = run_forward(steps, start.grain())
+    grain = path[steps.size]
+    expect (rock_at(events, vec3(grain.x, grain.y, grain.z)) else "empty") == content
+  }
+}
+
+// A random point seldom meets a fill, so this follows every whole metre in and around one.
+test "the ground in and around a fill is what running the history forward put there" (
+  earlier: FewSteps,
+  cut: Cut,
+  between: FewSteps,
+  fill: (Rock, Amount, u8),
+  later: FewSteps,
+) {
+  // Nothing moves until after the fill, so the grains start where the pit will be.
+  still = (earlier + [:dig(cut)] + between).filter(step => not step.moves())
+  steps = still + [:fill(fill.0, fill.1, fill.2)] + later
+  events = read_history(history_text(steps)).events
+  for x in cut.centre.x - 7..=cut.centre.x + 7 {
+    for y in cut.centre.y - 7..=cut.centre.y + 7 {
+      for z in cut.centre.z - 1..=cut.centre.z + 7 {
+        Life { path, content, .. } = run_forward(steps, Grain { x: F64(x), y: F64(y), z: F64(z) })
+        grain = path[steps.size]
+        expect (rock_at(events, vec3(grain.x, grain.y, grain.z)) else "empty") == content
+      }
+    }
+  }
 }

@@ -2,9 +2,7 @@ import tasks
 import vectors { vec3 }
 import ./drafts { Entry, Level, Site, draft_lines, newest_dig, opening }
 import ./history { rock_at }
-import ./model {
-  Amount, Cut, FewSteps, Grain, Life, Rock, Small, Spot, Step, history_text, life_at, run_forward,
-}
+import ./model { Amount, Small, Step, history_text, life_at }
 import ./typos { with_a_letter_in_a_number, with_a_word_missing_or_added }
 
 fn rock(text: Str, x: Metres, y: Metres, z: Metres) -> Text {
@@ -438,39 +436,4 @@ test "damaged text is read or refused, and never crashes the reader" (
   index = Int(position) % input.size
   if new_byte is some(byte) { input[index] = byte } else { input.truncate(index) }
   _ = tasks.isolated(limits: tasks.Limits { cpu: :total(1s) }, () => refusal(input.utf8_lossy()))
-}
-
-test "tracing backward finds what running the history forward put there" (
-  steps: List<Step>,
-  starts: List<Spot>,
-) {
-  events = read_history(history_text(steps)).events
-  for start in starts {
-    Life { path, content, .. } = run_forward(steps, start.grain())
-    grain = path[steps.size]
-    expect (rock_at(events, vec3(grain.x, grain.y, grain.z)) else "empty") == content
-  }
-}
-
-// A random point seldom meets a fill, so this follows every whole metre in and around one.
-test "the ground in and around a fill is what running the history forward put there" (
-  earlier: FewSteps,
-  cut: Cut,
-  between: FewSteps,
-  fill: (Rock, Amount, u8),
-  later: FewSteps,
-) {
-  // Nothing moves until after the fill, so the grains start where the pit will be.
-  still = (earlier + [:dig(cut)] + between).filter(step => not step.moves())
-  steps = still + [:fill(fill.0, fill.1, fill.2)] + later
-  events = read_history(history_text(steps)).events
-  for x in cut.centre.x - 7..=cut.centre.x + 7 {
-    for y in cut.centre.y - 7..=cut.centre.y + 7 {
-      for z in cut.centre.z - 1..=cut.centre.z + 7 {
-        Life { path, content, .. } = run_forward(steps, Grain { x: F64(x), y: F64(y), z: F64(z) })
-        grain = path[steps.size]
-        expect (rock_at(events, vec3(grain.x, grain.y, grain.z)) else "empty") == content
-      }
-    }
-  }
 }
