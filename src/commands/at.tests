@@ -14,6 +14,14 @@ test "at names the rock at a point" with scenarios {
   })
 }
 
+test "an overturned contact still belongs to the older bed" with scenarios {
+  history = "deposit shale to 10\ndeposit limestone 5 thick\ntilt 180 toward N about 0 0 10"
+  with_tool(() => {
+    write_file("overturned", history)
+    expect run_command("at overturned 0 3 10") == CommandResult { stdout: "shale\n" }
+  })
+}
+
 test "at agrees with the model" (steps: List<Step>, spots: [FineSpot; 4]) with scenarios {
   with_tool(() => {
     write_file("generated", history_text(steps))

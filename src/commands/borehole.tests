@@ -22,6 +22,29 @@ test "borehole lists the intervals from the collar down" with scenarios {
   })
 }
 
+test "a hole passes through the cover, and then beds that a reverse fault repeats" with scenarios {
+  history = """
+    deposit shale to 0
+    deposit limestone 10 thick
+    fault reverse 16 dip 30 toward E through 0 0 5
+    erode to 15
+    deposit gravel 2 thick
+    """
+  expected = """
+     from     to  thickness  top z  rock
+     0.00   3.00       3.00  20.00  empty
+     3.00   5.00       2.00  17.00  gravel
+     5.00  12.00       7.00  15.00  limestone
+    12.00  15.00       3.00   8.00  shale
+    15.00  20.00       5.00   5.00  limestone
+    20.00  24.00       4.00   0.00  shale
+    """
+  with_tool(() => {
+    write_file("faulted", history)
+    expect run_command("borehole faulted 0 0 20 24") == CommandResult { stdout: "{expected}\n" }
+  })
+}
+
 test "a hole beyond a pit's corner passes through backfill, and then the wall" with scenarios {
   expected = """
      from     to  thickness  top z  rock

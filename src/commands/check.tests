@@ -78,6 +78,20 @@ test "check says how many disagreements the tolerance left out" with scenarios {
   })
 }
 
+test "check points out an unknown rock even if the tolerance leaves it out" with scenarios {
+  expected = """
+    No disagreements in the 12.20 m logged in 1 core.
+    That leaves out 3 within the tolerance of 0.20 m.
+    The history never deposits Shale.
+    """
+  with_tool(() => {
+    write_file("level", "deposit shale to 0\ndeposit limestone 10 thick")
+    write_file("cores", "core BH1 at 0 0 10.2\n0 10.4 limestone\n10.4 12 shale\n13 13.2 Shale")
+    expect run_command("check level cores --tolerance 0.2")
+      == CommandResult { stdout: "{expected}\n" }
+  })
+}
+
 test "a core that's wrong throughout fails, though each sample is within the tolerance"
     with scenarios {
   samples = List.filled_by(40, index => {

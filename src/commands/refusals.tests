@@ -48,6 +48,21 @@ test "fills in the wrong order are refused with the line's number" with scenario
   })
 }
 
+test "a fill is refused at the level that an erosion has cut a deposit down to" with scenarios {
+  history = """
+    deposit limestone to 10
+    dig p to 2 wall 90 around 2 0  8 0  8 9  2 9
+    deposit silt to 8
+    erode to 7
+    fill p with clay to 7
+    """
+  with_tool(() => {
+    write_file("pit", history)
+    expect run_command("at pit 5 5 5")
+      == refused("pit:5: this lays no rock, since p is already filled up to 7.00")
+  })
+}
+
 test "an erosion that cuts only backfill leaves no level after a fill" with scenarios {
   later = "deposit silt to 52\nfill p with spoil to 60\nerode to 58\ndeposit soil 2 thick"
   with_tool(() => {

@@ -118,6 +118,42 @@ test "an erosion that cuts only backfill doesn't thicken the next bed" with scen
   })
 }
 
+test "a pit can be filled lower than before, after an erosion or a dig" with scenarios {
+  history = """
+    deposit limestone to 10
+    dig p to 2 wall 90 around 2 0  8 0  8 9  2 9
+    fill p with spoil to 8
+    erode to 5
+    fill p with clay to 7
+    dig q to 3 wall 90 around 4 0  6 0  6 9  4 9
+    fill p with sand to 4
+    """
+  expected = """
+    From (0.00, 4.00) to (10.00, 4.00)
+    Columns are 1 m apart, and rows 1 m
+
+    8.00 |
+    7.00 |  ::   ::
+    6.00 |  ::   ::
+    5.00 |##==   ==##
+    4.00 |##==ooo==##
+    3.00 |##=======##
+    2.00 |###########
+          +---------+
+          0         10
+
+      o sand
+      : clay
+      = spoil
+      # limestone
+    """
+  with_tool(() => {
+    write_file("pit", history)
+    expect run_command("section pit --from 0 4 --to 10 4 --top 8 --bottom 2 --columns 11 --rows 7")
+      == CommandResult { stdout: "{expected}\n" }
+  })
+}
+
 test "a section needs a width and a height" with scenarios {
   (options, message) = each(
     ("--to 0 0 --top 9", "--from and --to have to be different places"),

@@ -45,6 +45,26 @@ test "trace doesn't blame an erosion that found the point already empty" with sc
   })
 }
 
+test "trace goes all the way back from a point that never held rock" with scenarios {
+  history = """
+    deposit shale to 0
+    tilt 30 toward E about 0 0 0
+    erode to 5
+    """
+  expected = """
+    line  undone                            x     y      z
+          (today)                        0.00  0.00  10.00
+       3  erode to 5
+       2  tilt 30 toward E about 0 0 0  -5.00  0.00   8.66
+       1  deposit shale to 0
+    empty, since no deposit ever reached it
+    """
+  with_tool(() => {
+    write_file("tilted", history)
+    expect run_command("trace tilted 0 0 10") == CommandResult { stdout: "{expected}\n" }
+  })
+}
+
 test "trace names the dig that took the rock, after a fault has moved the hollow" with scenarios {
   history = """
     deposit limestone to 50

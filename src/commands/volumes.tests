@@ -62,6 +62,44 @@ test "volumes charges spoil only to the dig that goes through the fill" with sce
   })
 }
 
+test "volumes counts backfill that a fault has moved, and backfill that it hasn't" with scenarios {
+  history = """
+    deposit shale to 2
+    deposit limestone to 10
+    dig a to 6 wall 90 around 0 0  10 0  10 10  0 10
+    fill a with spoil to 8
+    fault normal 3 dip 90 toward E through 5 0 0
+    deposit silt to 6
+    erode to 7.5
+    dig b to 1 wall 90 around 0 0  20 0  20 10  0 10
+    fill b with clay to 4
+    dig c to 0 wall 90 around 0 0  4 0  4 5  0 5
+    """
+  expected = """
+    dig    rock       cubic metres
+    a      limestone        400.00
+    a      (total)          400.00
+    b      silt              50.00
+    b      spoil            175.00
+    b      limestone        900.00
+    b      shale             50.00
+    b      (total)         1175.00
+    c      clay              60.00
+    c      shale             20.00
+    c      (total)           80.00
+    (all)  clay              60.00
+    (all)  silt              50.00
+    (all)  spoil            175.00
+    (all)  limestone       1300.00
+    (all)  shale             70.00
+    (all)  (total)         1655.00
+    """
+  with_tool(() => {
+    write_file("pit", history)
+    expect run_command("volumes pit --top 11") == CommandResult { stdout: "{expected}\n" }
+  })
+}
+
 test "the example pit has the volumes in README.md" with scenarios {
   with_tool(() => {
     write_file("pit", example_pit)
@@ -103,5 +141,18 @@ test "volumes needs a dig, a top above every floor and a whole cell" with scenar
   with_tool(() => {
     write_file("pit", beds + overlapping_digs)
     expect run_command("volumes {arguments}") == refused(message)
+  })
+}
+
+test "a top that's on one floor is refused, though it's above an earlier one" with scenarios {
+  history = """
+    deposit limestone to 10
+    dig deep to 2 wall 90 around 0 0  9 0  0 9
+    dig shallow to 6 wall 90 around 20 0  29 0  20 9
+    """
+  with_tool(() => {
+    write_file("pit", history)
+    expect run_command("volumes pit --top 6")
+      == refused("--top has to be above every floor, and shallow's is at 6.00")
   })
 }
