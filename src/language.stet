@@ -1,6 +1,8 @@
-// Reads a history from its text. README.md describes the language.
-import ./geometry { Degrees, Fault, Metres, Place, Plane, Sense, Slope, Tilt, is_higher, level }
+// Reads a history from its text. README.md describes the language, and levels.stet has the rules
+// about which levels a line may use.
+import ./geometry { Degrees, Fault, Metres, Place, Plane, Sense, Slope, Tilt, level }
 import ./history { Event }
+import ./levels { Levels, Refusal }
 import ./outline { Corner, Outline }
 import ./pit { Pit }
 import ./words { Line, Mistake, parse_number, read_lines }
@@ -15,41 +17,18 @@ pub const empty = "empty"
 pub const all_digs = "(all)"
 pub const all_rocks = "(total)"
 
-// What the events so far have left for the next bed to rest on.
-type Floor {
-  base: Metres? = none,                   // the level that a thickness is measured from
-  filled: Metres? = none,                 // there's no hollow below this level
-  peak: F64,                              // there's no rock above this elevation, except backfill
-  backfilled: Map<Text, Metres> = Map(),  // there's no hollow below these levels in these digs
-}
-
-// What the lines so far have left for a fill to go in.
-type Workings {
-  digs: Map<Text, Dig> = Map(),
-  moved_on: Int? = none,  // the line of the latest tilt or fault
-}
-
-data Dig { line_number: Int, pit: Pit }
-
 pub fn read_history(text: Str) -> History {
-  var lines = read_lines(text), events = List<Event>(), floor = Floor { peak: -F64.infinity() }
-  var workings = Workings {}
+  var lines = read_lines(text), events = List<Event>(), levels = Levels()
   for edit line in lines {
-    event = read_event(edit line, edit floor, workings)
+    event = read_event(edit line, edit levels) catch Refusal(refusal) {
+      fail line.mistake(refusal.text())
+    }
+
     line.finish()
     if events.is_empty() and event is not :deposit(_, _) {
       fail line.mistake("a history is written oldest first, so it has to begin with a deposit")
     }
 
-    if event is :dig(name, pit) {
-      if workings.digs.get(name) is some(earlier) {
-        fail line.mistake("there's already a dig named {name}, on line {earlier.line_number}")
-      }
-
-      workings.digs[name] = Dig { line_number: line.number, pit }
-    }
-
-    if event is :tilt(_) | :fault(_) { workings.moved_on = line.number }
     events.push(event)
   }
 
@@ -62,95 +41,73 @@ pub fn read_history(text: Str) -> History {
 
 type Verb = deposit | erode | tilt | fault | dig | fill
 
-fn read_event(edit line: Line, edit floor: Floor, workings: Workings) -> Event {
+fn read_event(edit line: Line, edit levels: Levels) -> Event {
   match line.read("deposit, erode, tilt, fault, dig or fill", word => Verb.from_name(word)) {
-    :deposit => read_deposit(edit line, edit floor)
-    :erode => read_erosion(edit line, edit floor)
-    :tilt => {
-      floor = Floor { peak: F64.infinity() }  // Beds have no edges, so they now rise forever.
-      :tilt(read_tilt(edit line))
-    }
-    :fault => {
-      fault = read_fault(edit line)
-      floor = Floor { peak: floor.peak + fault.uplift() }
-      :fault(fault)
-    }
-    :dig => {
-      floor = Floor { peak: floor.peak }
-      read_dig(edit line)
-    }
-    :fill => read_fill(edit line, edit floor, workings)
+    :deposit => read_deposit(edit line, edit levels)
+    :erode => read_erosion(edit line, edit levels)
+    :tilt => read_tilt(edit line, edit levels)
+    :fault => read_fault(edit line, edit levels)
+    :dig => read_dig(edit line, edit levels)
+    :fill => read_fill(edit line, edit levels)
   }
 }
 
 // deposit ROCK to Z
 // deposit ROCK THICKNESS thick
-fn read_deposit(edit line: Line, edit floor: Floor) -> Event {
+fn read_deposit(edit line: Line, edit levels: Levels) -> Event {
   rock = read_rock(edit line)
   top: Metres = if line.accept("to") {
     line.length("an elevation")
   } else {
     thickness = read_positive(edit line, "\"to\" or a thickness")
     line.keyword("thick")
-    base = floor.base else fail line.mistake(
-      "there's no level ground to measure a thickness from, so write \"deposit {rock} to ELEVATION\""
-    )
-    base + thickness
+    levels.top_for(rock, thickness)
   }
 
-  if floor.filled is some(full) and top <= full {
-    fail line.mistake("this lays no rock, since the ground is already filled up to {full}")
-  }
-
-  floor.base = top
-  floor.filled = top
-  floor.peak = max(floor.peak, F64(top))
+  levels.deposit(top)
   :deposit(rock, level_plane(top))
 }
 
 // erode to Z
 // erode dip ANGLE toward BEARING through X Y Z
-fn read_erosion(edit line: Line, edit floor: Floor) -> Event {
+fn read_erosion(edit line: Line, edit levels: Levels) -> Event {
   if line.accept("to") {
     z = line.length("an elevation")
-    floor.filled = floor.filled.map(full => min(full, z))
-    for _, edit full in floor.backfilled { full = min(full, z) }
-
-    // An erosion that's above all the rock, or cuts only backfill, leaves no new level.
-    if not is_higher(F64(z), floor.peak) {
-      floor.base = z
-      floor.peak = F64(z)
-    }
-
+    levels.erode_to(z)
     return :erosion(level_plane(z))
   }
 
   if not line.accept("dip") { fail line.expected("\"to\" or \"dip\"") }
   slope = read_slope(edit line, max_dip: 90)
   line.keyword("through")
-  floor = Floor { peak: floor.peak }
-  :erosion(Plane(line.place(), slope))
+  surface = Plane(line.place(), slope)
+  levels.erode_to_slope()
+  :erosion(surface)
 }
 
 // tilt ANGLE toward BEARING about X Y Z
-fn read_tilt(edit line: Line) -> Tilt {
+fn read_tilt(edit line: Line, edit levels: Levels) -> Event {
   slope = read_slope(edit line, max_dip: 180)  // Past 90, the beds are overturned.
   line.keyword("about")
-  Tilt(line.place(), slope)
+  tilt = Tilt(line.place(), slope)
+  levels.tilt(line.number)
+  :tilt(tilt)
 }
 
 // fault SENSE SLIP dip ANGLE toward BEARING through X Y Z
-fn read_fault(edit line: Line) -> Fault {
+fn read_fault(edit line: Line, edit levels: Levels) -> Event {
   sense = line.read("normal, reverse, left or right", word => Sense.from_name(word))
   distance = read_positive(edit line, "a slip")
   line.keyword("dip")
   slope = read_slope(edit line, max_dip: 90)
   line.keyword("through")
-  Fault(line.place(), slope, sense, distance)
+  fault = Fault(line.place(), slope, sense, distance)
+  levels.fault(fault, line.number)
+  :fault(fault)
 }
 
 // dig NAME to Z wall ANGLE around X Y  X Y  X Y ...
-fn read_dig(edit line: Line) -> Event {
+fn read_dig(edit line: Line, edit levels: Levels) -> Event {
   name: Text = line.read("a dig's name", word => if word == all_digs { none } else { Text(word) })
   line.keyword("to")
   z = line.length("an elevation")
@@ -166,38 +123,19 @@ fn read_dig(edit line: Line) -> Event {
   }
 
   outline = Outline(corners) catch flaw { fail line.mistake(flaw.text()) }
-  :dig(name, Pit(z, wall, outline))
+  pit = Pit(z, wall, outline)
+  levels.dig(name, pit, line.number)
+  :dig(name, pit)
 }
 
 // fill NAME with ROCK to Z
-fn read_fill(edit line: Line, edit floor: Floor, workings: Workings) -> Event {
+fn read_fill(edit line: Line, edit levels: Levels) -> Event {
   name = line.read("a dig's name", word => some(Text(word)))
   line.keyword("with")
   rock = read_rock(edit line)
   line.keyword("to")
   top = line.length("an elevation")
-
-  dig = workings.digs.get(name) else fail line.mistake("there's no earlier dig named {name}")
-  if workings.moved_on is some(moved) and moved > dig.line_number {
-    fail line.mistake(
-      "{name} was dug before the tilt or fault on line {moved}, so it can't be filled"
-    )
-  }
-
-  if top <= dig.pit.floor {
-    fail line.mistake("this lays no rock, since the floor of {name} is at {dig.pit.floor}")
-  }
-
-  levels = [floor.filled, floor.backfilled.get(name)].filter_map(full => full)
-  if levels.max() is some(full) and top <= full {
-    fail line.mistake("this lays no rock, since {name} is already filled up to {full}")
-  }
-
-  // A fill isn't level across the map. It leaves `filled` and `peak` alone, even if it stands above
-  // the ground, or it could change a later bed far outside its walls.
-  floor.base = none
-  floor.backfilled[name] = top
-  :fill(rock, top, dig.pit)
+  :fill(rock, top, levels.fill(name, top))
 }
 
 fn read_rock(edit line: Line) -> Text {
