@@ -30,13 +30,16 @@ inline fn Hole.descend_while(self, test: fn(Point) -> Bool) -> Length {
 }
 
 // Returns the part of the hole that isn't above an elevation.
-fn Hole.up_to(self, level: Length) -> Hole {
+fn Hole.up_to(self, level: Metres) -> Hole {
   claim result == Hole { ..self, top: result.top } and result.top <= @top
   claim every z: Metres {
     if @has(z) { result.has(z) != is_higher(@point(z).z, F64(level)) }
   }
 
-  Hole { ..self, top: level.clamp(@bottom, @top) }
+  // A bed's top can be too high for a Length, but never too low. This compares floats because the
+  // prover doesn't know how so large a number is rounded.
+  if F64(level) >= F64(@top) { return self }
+  Hole { ..self, top: Length(level).clamp(@bottom, @top) }
 }
 
 // Returns the part of the hole that isn't above a plane.
@@ -106,7 +109,7 @@ fn Column.new(events: [Event], hole: Hole) -> Column {
     }
 
     match event {
-      :deposit(_, top) => layers.push(Layer { bed: index, part: spared.under(top) })
+      :deposit(_, top) => layers.push(Layer { bed: index, part: spared.up_to(top) })
       :fill(_, top, pit) => {
         part = spared.up_to(top).within(pit)
         if not part.is_empty() { layers.push(Layer { bed: index, part }) }

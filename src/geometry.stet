@@ -33,8 +33,6 @@ pub fn is_higher(a: F64, b: F64) -> Bool { a - b > boundary_width }
 // An angle below the horizontal, and the compass bearing that it descends toward.
 pub data Slope { dip: Degrees, toward: Degrees }
 
-pub const level = Slope { dip: 0, toward: 0 }
-
 // Returns the horizontal unit vector that points along a bearing, clockwise from north.
 fn heading(bearing: Degrees) -> Point {
   unit = direction_from_degrees(F64(bearing))
@@ -61,6 +59,10 @@ fn is_within(point: Point, limit: F64) -> Bool {
 
 pub fn Plane.new(through: Place, slope: Slope) -> Plane {
   Plane { through: through.point(), upward: slope.downhill().cross(slope.leftward()) }
+}
+
+pub fn level_plane(z: Metres) -> Plane {
+  Plane(Place { x: 0, y: 0, z }, Slope { dip: 0, toward: 0 })
 }
 
 // This is the only rule for planes: a point on a plane belongs with what's below it.

@@ -1,12 +1,13 @@
 // A history is a list of events, oldest first. Before the first, everywhere is empty.
-import ./geometry { Fault, Length, Plane, Point, Tilt, is_above, is_higher }
+import ./geometry { Fault, Metres, Plane, Point, Tilt, is_above, is_higher }
 import ./pit { Pit }
 
+// A bed's top is always level. It needn't be a Length, since thicknesses can add up to more.
 pub type Event =
-  | deposit(rock: Text, top: Plane)          // fills every empty place that isn't above `top`
+  | deposit(rock: Text, top: Metres)         // fills every empty place that isn't above `top`
   | erosion(surface: Plane)                  // empties every place above `surface`
   | dig(name: Text, pit: Pit)                // empties every place in `pit`
-  | fill(rock: Text, top: Length, pit: Pit)  // fills every empty place in `pit`, up to `top`
+  | fill(rock: Text, top: Metres, pit: Pit)  // fills every empty place in `pit`, up to `top`
   | tilt(Tilt)
   | fault(Fault)
 
@@ -30,7 +31,7 @@ pub fn Event.rock(self) -> Str? {
 // Returns true if the event lays rock at this point, provided that it's empty.
 pub fn Event.reaches(self, point: Point) -> Bool {
   match self {
-    :deposit(_, top) => not is_above(point, top)
+    :deposit(_, top) => not is_higher(point.z, F64(top))
     :fill(_, top, pit) => not is_higher(point.z, F64(top)) and pit.holds(point)
     :erosion(_) | :dig(_, _) | :tilt(_) | :fault(_) => false
   }
@@ -56,7 +57,7 @@ pub spec fn bed_after(events: [Event], point: Point) -> Int? {
   match newest {
     :deposit(_, top) => match bed_after(older, point) {
       some(bed) => bed
-      none => if is_above(point, top) { none } else { older.size }
+      none => if is_higher(point.z, F64(top)) { none } else { older.size }
     }
     :erosion(surface) => if is_above(point, surface) { none } else { bed_after(older, point) }
     :dig(_, pit) => if pit.holds(point) { none } else { bed_after(older, point) }
@@ -135,10 +136,10 @@ pub proof fn older_events_leave_newer_rock_alone(events: [Event], split: Int, po
 }
 
 // A new bed never replaces rock that's already there, and leaves no hollow below its top.
-pub proof fn deposits_only_fill(events: [Event], rock: Text, top: Plane, point: Point) {
+pub proof fn deposits_only_fill(events: [Event], rock: Text, top: Metres, point: Point) {
   spec after = bed_after(events + [:deposit(rock, top)], point)
   claim if bed_after(events, point) is some(bed) { after == some(bed) }
-  claim if not is_above(point, top) { after is not none }
+  claim if not is_higher(point.z, F64(top)) { after is not none }
 }
 
 // Erosion never adds rock or changes it.
@@ -157,7 +158,7 @@ pub proof fn digs_only_remove(events: [Event], name: Text, pit: Pit, point: Poin
 pub proof fn fills_leave_no_hollow(
   events: [Event],
   rock: Text,
-  top: Length,
+  top: Metres,
   pit: Pit,
   point: Point,
 ) {
@@ -172,7 +173,7 @@ pub proof fn fills_leave_no_hollow(
 pub proof fn fills_change_nothing_else(
   events: [Event],
   rock: Text,
-  top: Length,
+  top: Metres,
   pit: Pit,
   point: Point,
 ) {

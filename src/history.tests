@@ -1,18 +1,14 @@
 import vectors { vec3 }
-import ./geometry { Degrees, Length, Metres, Place, Slope, level }
+import ./geometry { Degrees, Length, Place, Slope, level_plane }
 import ./language { read_history }
 import ./model { Amount, Cut, FewSteps, Grain, Life, Rock, Spot, Step, history_text, run_forward }
 import ./outline { Corner, Outline }
-
-fn level_at(z: Metres) -> Plane { Plane(Place { x: 0, y: 0, z }, level) }
 
 fn rock_on_line(events: [Event], x: F64, z: F64) -> Str {
   rock_at(events, vec3(x, 0.0, z)) else "empty"
 }
 
-fn two_beds() -> List<Event> {
-  [:deposit("shale", level_at(0)), :deposit("lime", level_at(10))]
-}
+fn two_beds() -> List<Event> { [:deposit("shale", 0), :deposit("lime", 10)] }
 
 // Drops everything east of x = 0 by 4 metres.
 fn step_down() -> Event {
@@ -28,7 +24,7 @@ test "beds stack up, and a contact belongs to the bed below" {
 }
 
 test "a fault offsets older beds, and a later bed fills its step" {
-  events = two_beds() + [step_down(), :deposit("clay", level_at(8))]
+  events = two_beds() + [step_down(), :deposit("clay", 8)]
   expect rock_on_line(events, -1.0, -1.0) == "shale"
   expect rock_on_line(events, 1.0, -1.0) == "lime"
   expect rock_on_line(events, -1.0, 7.0) == "lime"
@@ -37,7 +33,7 @@ test "a fault offsets older beds, and a later bed fills its step" {
 }
 
 test "erosion cuts older beds, and a later bed takes their place" {
-  events = two_beds() + [:erosion(level_at(3)), :deposit("clay", level_at(5))]
+  events = two_beds() + [:erosion(level_plane(3)), :deposit("clay", 5)]
   (z, rock) = each((3.0, "lime"), (3.01, "clay"), (5.0, "clay"), (7.0, "empty"))
   expect rock_on_line(events, 0.0, z) == rock
 }
@@ -63,7 +59,7 @@ fn trench(floor: Length) -> Pit {
 test "a fill takes its walls and its top, but not its floor, each to a micrometre" {
   // The erosion leaves the walls and the floor in the air, so only the fill decides each point.
   events =
-    two_beds() + [:dig("pit", trench(4)), :erosion(level_at(1)), :fill("spoil", 8, trench(4))]
+    two_beds() + [:dig("pit", trench(4)), :erosion(level_plane(1)), :fill("spoil", 8, trench(4))]
   (x, z, rock) = each(
     (5.0, 4.0 + 0.999e-6, "empty"),
     (5.0, 4.0 + 1.001e-6, "spoil"),
@@ -78,14 +74,14 @@ test "a fill takes its walls and its top, but not its floor, each to a micrometr
 }
 
 test "a fill lies on whatever is already in its pit" {
-  earlier: Event = each(:deposit("silt", level_at(6)), :fill("silt", 6, trench(4)))
+  earlier: Event = each(:deposit("silt", 6), :fill("silt", 6, trench(4)))
   events = two_beds() + [:dig("pit", trench(4)), earlier, :fill("spoil", 8, trench(4))]
   (z, rock) = each((4.0, "lime"), (4.01, "silt"), (6.0, "silt"), (6.01, "spoil"), (8.01, "empty"))
   expect rock_on_line(events, 5.0, z) == rock
 }
 
 test "a fill's rock takes its turn among the deposits" {
-  later: List<Event> = [:fill("spoil", 8, trench(4)), :deposit("clay", level_at(12))]
+  later: List<Event> = [:fill("spoil", 8, trench(4)), :deposit("clay", 12)]
   events = two_beds() + [:dig("pit", trench(4))] + later + [:fill("shale", 14, trench(4))]
   expect rock_names(events).keys() == ["shale", "lime", "spoil", "clay"]
 }

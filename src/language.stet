@@ -1,6 +1,6 @@
 // Reads a history from its text. README.md describes the language, and levels.stet has the rules
 // about which levels a line may use.
-import ./geometry { Degrees, Fault, Metres, Place, Plane, Sense, Slope, Tilt, level }
+import ./geometry { Degrees, Fault, Metres, Plane, Sense, Slope, Tilt, level_plane }
 import ./history { Event }
 import ./levels { Levels, Refusal }
 import ./outline { Corner, Outline }
@@ -65,7 +65,7 @@ fn read_deposit(edit line: Line, edit levels: Levels) -> Event {
   }
 
   levels.deposit(top)
-  :deposit(rock, level_plane(top))
+  :deposit(rock, top)
 }
 
 // erode to Z
@@ -182,5 +182,3 @@ fn parse_bearing(word: Str) -> Degrees? {
     else return parse_angle(word, least: 0, most: 360)
   compass_step * steps
 }
-
-fn level_plane(z: Metres) -> Plane { Plane(Place { x: 0, y: 0, z }, level) }

@@ -1,5 +1,6 @@
 import tasks
 import vectors { vec3 }
+import ./geometry { Place }
 import ./history { rock_at }
 import ./typos { with_a_letter_in_a_number, with_a_word_missing_or_added }
 

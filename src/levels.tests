@@ -62,6 +62,12 @@ test "a thickness is measured from the last level surface" {
   expect rock("{before}deposit b 2 thick", 100, 0, top + 0.01) == "empty"
 }
 
+test "thicknesses can add up to a top that's beyond the limit on a length" {
+  // The fault brings that top down into the range that can be asked about.
+  text = "deposit a to 100000000\ndeposit b 5 thick\nfault normal 9 dip 90 toward E through 0 0 0"
+  expect rock(text, 1, 0, 99_999_996) == "b" and rock(text, 1, 0, 99_999_996.01) == "empty"
+}
+
 test "only level ground can take a thickness" {
   event = each(
     "fault left 1 dip 90 toward N through 0 0 0",
