@@ -10,17 +10,16 @@ pub type Levels {
   peak: F64 = -F64.infinity(),   // there's no rock above this elevation, except backfill
   moved_on: Int? = none,         // the line of the latest tilt or fault
   digs: Map<Text, Dig> = Map(),  // by name
-
-  // The positions in `digs` of those that have a `filled` level. This is only for speed, so that an
-  // event doesn't have to visit every dig.
-  backfilled: List<Int> = [],
+  cuts: List<Cut> = [],          // oldest first
 }
 
-data Dig {
-  line_number: Int,
-  pit: Pit,
-  filled: Metres? = none,  // its own fills have left no hollow in it below this level
-}
+// An event that may have opened a hollow: an `erode to`, or one that leaves the ground uneven.
+type Cut = level(Metres) | uneven
+
+data Dig { line_number: Int, pit: Pit, latest_fill: Fill? = none }
+
+// It was laid after the first `earlier_cuts` of the cuts.
+data Fill { top: Metres, earlier_cuts: Size }
 
 pub type Refusal =
   | no_base(rock: Text)
@@ -64,28 +63,37 @@ pub fn Levels.deposit(edit self, top: Metres) {
 
 // Returns the pit that the fill goes in.
 pub fn Levels.fill(edit self, name: Str, top: Metres) -> Pit {
-  position = @digs.position(name) else fail Refusal.no_dig(name)
-  edit dig = @digs.value_at(position)
+  edit dig = @digs.get(name) else fail Refusal.no_dig(name)
   if @moved_on is some(line) and line > dig.line_number { fail Refusal.dig_moved(name, line) }
   if top <= dig.pit.floor { fail Refusal.not_above_floor(name, dig.pit.floor) }
-  if [@filled, dig.filled].filter_map(level => level).max() is some(level) and top <= level {
-    fail Refusal.dig_filled(name, level)
+  known = [@filled, dig.backfilled(@cuts)].filter_map(level => level)
+  if known.max() is some(level) and top <= level { fail Refusal.dig_filled(name, level) }
+
+  // A fill isn't level across the map. It leaves `filled` and `peak` alone, even if it stands above
+  // the ground, or it could change a later bed far outside its walls.
+  @base = none
+  dig.latest_fill = Fill { top, earlier_cuts: @cuts.size }
+  dig.pit
+}
+
+// Returns the level below which the dig's own fills are known to have left no hollow. It's worked
+// out here, so that a cut doesn't have to visit every dig.
+fn Dig.backfilled(self, cuts: [Cut]) -> Metres? {
+  fill = try @latest_fill
+  var level = fill.top
+  for cut in cuts[fill.earlier_cuts..] {
+    match cut {
+      :level(z) => level = min(level, z)
+      :uneven => return none
+    }
   }
 
-  // A fill isn't level across the map. It leaves `@filled` and `@peak` alone, even if it stands
-  // above the ground, or it could change a later bed far outside its walls.
-  @base = none
-  if dig.filled is none { @backfilled.push(position) }
-  dig.filled = top
-  dig.pit
+  level
 }
 
 pub fn Levels.erode_to(edit self, z: Metres) {
   @filled = @filled.map(level => min(level, z))
-  for position in @backfilled {
-    edit dig = @digs.value_at(position)
-    dig.filled = dig.filled.map(level => min(level, z))
-  }
+  @cuts.push(:level(z))
 
   // An erosion that's above all the rock, or cuts only backfill, leaves no new level.
   if not is_higher(F64(z), @peak) {
@@ -94,32 +102,31 @@ pub fn Levels.erode_to(edit self, z: Metres) {
   }
 }
 
-pub fn Levels.erode_to_slope(edit self) { @forget_level_surfaces() }
+pub fn Levels.erode_to_slope(edit self) { @leave_uneven() }
 
 pub fn Levels.dig(edit self, name: Str, take pit: Pit, line_number: Int) {
   if @digs.get(name) is some(earlier) { fail Refusal.repeated_dig(name, earlier.line_number) }
 
-  @forget_level_surfaces()
+  @leave_uneven()
   @digs[name] = Dig { line_number, pit }
 }
 
 pub fn Levels.tilt(edit self, line_number: Int) {
-  @forget_level_surfaces()
+  @leave_uneven()
   @moved_on = line_number
   @peak = F64.infinity()  // Beds have no edges, so they now rise forever.
 }
 
 pub fn Levels.fault(edit self, fault: Fault, line_number: Int) {
-  @forget_level_surfaces()
+  @leave_uneven()
   @moved_on = line_number
   @peak += fault.uplift()
 }
 
 // An event that leaves the ground uneven leaves no level to measure from. It may also have opened a
 // hollow at any depth, so nowhere is known to be filled. `peak` stays, as it's only an upper limit.
-fn Levels.forget_level_surfaces(edit self) {
+fn Levels.leave_uneven(edit self) {
   @base = none
   @filled = none
-  for position in @backfilled { @digs.value_at(position).filled = none }
-  @backfilled.clear()
+  @cuts.push(:uneven)
 }
