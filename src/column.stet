@@ -64,7 +64,7 @@ pub fn Hole.within(self, pit: Pit) -> Hole {
 
   if @is_empty() { return self }  // Even a look at the outline can be slow.
   bottom = match pit.distance_if_held(@point(@top)) {
-    some(distance) => @descend_while(point => pit.holds_at(distance, point.z))
+    some(distance) => @descend_while(point => pit.holds_given_distance(point, distance))
     none => @top
   }
 

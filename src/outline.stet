@@ -96,8 +96,8 @@ fn Side.straddles(self, other: Side) -> Bool { other.hand(@from) * other.hand(@t
 
 // Returns how far a point is from the nearest part of the floor, which is 0 inside the outline.
 pub fn Outline.distance(self, point: MapPoint) -> F64 {
-  // Without this, rounding could put the floor nearer than its box, and `distance_within` would
-  // differ.
+  // The floor is never nearer than its box, but rounding could make it seem so. Taking the larger
+  // gap rules that out, so `distance_within` can go by the box alone and still agree with this.
   (to_box, to_floor) = (@gap_to_box(point), @gap_to_floor(point))
   if to_box > to_floor { to_box } else { to_floor }
 }

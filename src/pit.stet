@@ -26,31 +26,49 @@ pub fn Pit.extent(self, z: F64) -> (MapPoint, MapPoint) {
   (@outline.south_west - border, @outline.north_east + border)
 }
 
-// A point on the floor isn't in the pit. One on a wall is, unlike at any other boundary, so that
-// cuts which share a wall leave no film between them.
+// This is the rule for what a pit holds. A point on the floor isn't in it. One on a wall is, unlike
+// at any other boundary, so that cuts which share a wall leave no film between them.
 pub fn Pit.holds(self, point: Point) -> Bool {
-  claim result == @holds_at(@outline.distance(point.xy()), point.z)
+  claim result
+    == (is_higher(point.z, F64(@floor)) and @outline.distance(point.xy()) <= @reach(point.z))
 
-  @distance_if_held(point) is not none
+  is_higher(point.z, F64(@floor))
+    and @outline.distance_within(@reach(point.z), point.xy()) is not none
 }
 
-// Returns how far a point is from the floor on the map, or none if the point isn't in the pit.
+// A pit only narrows on the way down, whatever the rounding.
+pub proof fn Pit.narrows_downward(self, low: Point, high: Point) {
+  require identical(low.xy(), high.xy()), -1e9 <= low.z <= high.z <= 1e9
+
+  claim if @holds(low) { @holds(high) }
+
+  // The proof is much quicker if the outline is kept out of it.
+  @reach_grows(@outline.distance(low.xy()), low.z, high.z)
+}
+
+proof fn Pit.reach_grows(self, distance: F64, low: F64, high: F64) {
+  require -1e9 <= low <= high <= 1e9
+
+  claim if is_higher(low, F64(@floor)) and distance <= @reach(low) {
+    is_higher(high, F64(@floor)) and distance <= @reach(high)
+  }
+}
+
+// The next two are shortcuts for going down a hole, and are proved to agree with `holds`. The slow
+// part is the distance from the floor on the map, which is the same all the way down.
+
+// Returns that distance, or none if the point isn't in the pit.
 pub fn Pit.distance_if_held(self, point: Point) -> F64? {
-  claim (result is not none) == @holds_at(@outline.distance(point.xy()), point.z)
+  claim (result is not none) == @holds(point)
   claim if result is some(distance) { identical(distance, @outline.distance(point.xy())) }
 
   if not is_higher(point.z, F64(@floor)) { return none }
   @outline.distance_within(@reach(point.z), point.xy())
 }
 
-// The same as `holds`, for a caller that goes down a hole and so needs its distance only once.
-pub fn Pit.holds_at(self, distance: F64, z: F64) -> Bool {
-  is_higher(z, F64(@floor)) and distance <= @reach(z)
-}
+// Answers `holds` for a point whose distance is already known.
+pub fn Pit.holds_given_distance(self, point: Point, distance: F64) -> Bool {
+  claim if identical(distance, @outline.distance(point.xy())) { result == @holds(point) }
 
-// A pit only narrows on the way down, whatever the rounding.
-pub proof fn Pit.narrows_downward(self, distance: F64, low: F64, high: F64) {
-  require -1e9 <= low <= high <= 1e9
-
-  claim if @holds_at(distance, low) { @holds_at(distance, high) }
+  is_higher(point.z, F64(@floor)) and distance <= @reach(point.z)
 }

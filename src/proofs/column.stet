@@ -42,9 +42,5 @@ pub proof fn stays_held(x: Metres, y: Metres, pit: Pit, low: Metres, high: Metre
   require -200_000_000 <= low <= high <= 200_000_000
   claim if pit.holds(Place { x, y, z: low }.point()) { pit.holds(Place { x, y, z: high }.point()) }
 
-  pit.narrows_downward(
-    pit.outline.distance(Place { x, y, z: low }.point().xy()),
-    F64(low),
-    F64(high),
-  )
+  pit.narrows_downward(Place { x, y, z: low }.point(), Place { x, y, z: high }.point())
 }
