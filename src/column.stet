@@ -11,7 +11,7 @@ import ./pit { Pit }
 part proofs/column
 
 // The widest pit, with the lowest floor and the gentlest walls, reaches about an eighth as far.
-type Coordinate = Metres where -10_000_000_000 <= it <= 10_000_000_000
+pub type Coordinate = Metres where -10_000_000_000 <= it <= 10_000_000_000
 
 // It's read at each whole centimetre, from its top to a centimetre above its bottom.
 pub data Hole { x: Coordinate, y: Coordinate, top: Length, bottom: Length } where bottom <= top
@@ -21,6 +21,13 @@ pub spec fn Hole.has(self, z: Metres) -> Bool { @bottom < z <= @top }
 fn Hole.is_empty(self) -> Bool { @bottom == @top }
 
 pub fn Hole.point(self, z: Metres) -> Point { Place { x: @x, y: @y, z }.point() }
+
+// Returns the next elevation up at which a hole is read, or would be if it began higher.
+pub fn just_above(z: Length) -> Metres {
+  claim result.units == z.units + 1
+
+  z + 0.01
+}
 
 // Returns the first elevation on the way down that fails the test, or else the hole's bottom. All
 // that pass it have to be above all that fail.
@@ -115,6 +122,7 @@ fn Column.new(events: [Event], hole: Hole) -> Column {
         if not part.is_empty() { layers.push(Layer { bed: index, part }) }
       }
       :erosion(surface) => spared = spared.under(surface)
+      // A dig takes the upper part of a hole, so what it spares begins where that part ends.
       :dig(_, pit) => spared.top = spared.within(pit).bottom
       :tilt(_) | :fault(_) => return Column { older: index + 1, spared, layers }
     }
@@ -126,7 +134,10 @@ fn Column.new(events: [Event], hole: Hole) -> Column {
 // The layers lay this bed, or none, at every elevation from some top to just above `bottom`.
 data Run { bed: Int?, bottom: Length }
 
-fn run_down(layers: [Layer], top: Metres, bottom: Length) -> Run {
+// Returns the bed that the layers lay at `top`, and how far down that's sure to stay the same,
+// which is `bottom` at most. The layers are newest first, so each one that reaches `top` overrules
+// those before it, and each that begins lower down cuts the run short.
+fn run_from(layers: [Layer], top: Metres, bottom: Length) -> Run {
   require bottom < top
 
   claim result.bottom < top
@@ -168,7 +179,7 @@ pub fn count_rocks(events: [Event], hole: Hole) -> Map<Text, Int> {
     }
 
     z = hole.top - Metres.units(depth)
-    if z <= run.bottom { run = run_down(layers, z, hole.bottom) }
+    if z <= run.bottom { run = run_from(layers, z, hole.bottom) }
     traced = if z <= spared.top { bed_at(events[..older], hole.point(z)) } else { none }
     if (traced else run.bed) is some(bed) {
       rock = events[bed].rock() else never

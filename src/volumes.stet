@@ -2,7 +2,7 @@
 import cli
 import parallel
 import unicode
-import ./column { Hole, count_rocks, stays_held }
+import ./column { Coordinate, Hole, count_rocks, just_above, stays_held }
 import ./geometry { Length, Metres, Place }
 import ./history { Event, rock_at, rock_names }
 import ./language { all_digs, all_rocks }
@@ -21,14 +21,14 @@ pub data Survey {
 pub Survey is cli.Cli { top as "--top Z", cell as "--cell METRES" }
 
 // They're a cell apart, and each is halfway between two multiples of the cell.
-spec fn are_centres(coordinates: [Metres], cell: Cell) -> Bool {
+spec fn are_centres(coordinates: [Coordinate], cell: Cell) -> Bool {
   (every centre in coordinates { 2 * centre.units.floor_mod(cell.units) == cell.units })
     and every i in 1..coordinates.size { coordinates[i] == coordinates[i - 1] + cell }
 }
 
 // Returns the centres of the squares along one axis, from the one that has `low` to the one that
 // has `high`.
-fn centres(cell: Cell, low: F64, high: F64) -> List<Metres> {
+fn centres(cell: Cell, low: F64, high: F64) -> List<Coordinate> {
   claim are_centres(result, cell)
 
   [first, last] = [low, high].map(end => {
@@ -38,16 +38,23 @@ fn centres(cell: Cell, low: F64, high: F64) -> List<Metres> {
   List.filled_by(last - first + 1, index => cell * (first + index) + Metres.units(cell.units / 2))
 }
 
-// There's a hole at each of these eastings, on each of these northings.
-data Grid { eastings: List<Metres>, northings: List<Metres> }
+// There's a hole from `top` to `bottom` at each of these eastings, on each of these northings.
+data Grid { eastings: List<Coordinate>, northings: List<Coordinate>, top: Length, bottom: Length }
+  where bottom <= top
 
 fn Survey.grid_over(self, pit: Pit) -> Grid {
-  claim are_centres(result.eastings, @cell) and are_centres(result.northings, @cell)
+  require pit.floor <= @top
 
-  (south_west, north_east) = pit.extent(F64(@top + 0.01))
+  claim are_centres(result.eastings, @cell) and are_centres(result.northings, @cell)
+  claim result.top == @top and result.bottom == pit.floor
+
+  // It also has the holes that only meet the pit where `drill` looks for rock above the top.
+  (south_west, north_east) = pit.extent(F64(just_above(@top)))
   Grid {
     eastings: centres(@cell, south_west.x, north_east.x),
     northings: centres(@cell, south_west.y, north_east.y),
+    top: @top,
+    bottom: pit.floor,
   }
 }
 
@@ -74,75 +81,77 @@ fn combined(hauls: [Haul]) -> Haul {
   whole
 }
 
-// Returns the rock that's at a place just before an event, if it isn't there just after it.
-spec fn lost_at(events: [Event], index: Int, place: Place) -> Str? {
-  require 0 <= index < events.size
+// Returns the rock that's this many centimetres down a hole just before an event, if it isn't there
+// just after it.
+spec fn lost_at(events: [Event], index: Int, hole: Hole, depth: Int) -> Str? {
+  require 0 <= index < events.size, -1 <= depth < hole.top.units - hole.bottom.units
 
-  before = rock_at(events[..index], place.point())
-  if rock_at(events[..=index], place.point()) == before { none } else { before }
+  point = Place { x: hole.x, y: hole.y, z: hole.top - Metres.units(depth) }.point()
+  before = rock_at(events[..index], point)
+  if rock_at(events[..=index], point) == before { none } else { before }
 }
 
-// Returns how many whole centimetres of a hole lose this rock to a dig, between the top and its
-// floor.
-spec fn lost_in_hole(
-  events: [Event],
-  dig: Int,
-  x: Metres,
-  y: Metres,
-  top: Length,
-  rock: Text,
-) -> Int {
+// Returns how many whole centimetres of a hole lose this rock to a dig.
+spec fn lost_in_hole(events: [Event], dig: Int, hole: Hole, rock: Text) -> Int {
   require 0 <= dig < events.size
 
-  :dig(_, pit) = events[dig] else return 0
-  range_list(0, top.units - pit.floor.units).count(depth => {
-    lost_at(events, dig, Place { x, y, z: top - Metres.units(depth) }) == some(rock)
-  })
+  range_list(0, hole.top.units - hole.bottom.units)
+    .count(depth => lost_at(events, dig, hole, depth) == some(rock))
+}
+
+// The dig takes rock a centimetre above the hole's top.
+spec fn loses_more_above(events: [Event], dig: Int, hole: Hole) -> Bool {
+  require 0 <= dig < events.size
+
+  lost_at(events, dig, hole, -1) is not none
 }
 
 // Reads one hole through the ground as it lay just before the event at `dig`.
-fn drill(events: [Event], dig: Int, x: Metres, y: Metres, top: Length) -> Haul {
+fn drill(events: [Event], dig: Int, hole: Hole) -> Haul {
   proved require 0 <= dig < events.size and events[dig] is :dig(_, _)
 
-  claim every rock: Text {
-    result.of(rock) == lost_in_hole(events, dig, x, y, top, rock)
-  }
-
-  claim result.has_more_above == (lost_at(events, dig, Place { x, y, z: top + 0.01 }) is not none)
+  claim every rock: Text { result.of(rock) == lost_in_hole(events, dig, hole, rock) }
+  claim result.has_more_above == loses_more_above(events, dig, hole)
 
   :dig(_, pit) = events[dig] else never
-  above = Place { x, y, z: top + 0.01 }.point()
+  above = hole.point(just_above(hole.top))
 
   // A pit only narrows on the way down, so a hole that starts outside it never meets it.
   if not pit.holds(above) {
-    proof a_hole_outside_loses_nothing(events, dig, pit, x, y, top)
+    proof a_hole_outside_loses_nothing(events, dig, pit, hole)
     return Haul {}
   }
 
-  dug = Hole { x, y, top, bottom: pit.floor }.within(pit)
-  proof only_the_dug_part_loses_rock(events, dig, pit, dug)
+  dug = hole.within(pit)
+  proof only_the_dug_part_loses_rock(events, dig, pit, hole, dug)
   Haul {
     centimetres: count_rocks(events[..dig], dug),
     has_more_above: rock_at(events[..dig], above) is not none,
   }
 }
 
-fn measure(events: [Event], dig: Int, grid: Grid, top: Length) -> Haul {
+fn measure(events: [Event], dig: Int, grid: Grid) -> Haul {
   proved require 0 <= dig < events.size and events[dig] is :dig(_, _)
 
   claim every rock: Text {
-    result.of(rock)
-      == grid.northings.sum(y => grid.eastings.sum(x => lost_in_hole(events, dig, x, y, top, rock)))
+    result.of(rock) == grid.northings.sum(y => grid.eastings.sum(x => {
+      lost_in_hole(events, dig, Hole { x, y, top: grid.top, bottom: grid.bottom }, rock)
+    }))
   }
 
   claim result.has_more_above == any y in grid.northings {
     any x in grid.eastings {
-      lost_at(events, dig, Place { x, y, z: top + 0.01 }) is not none
+      loses_more_above(events, dig, Hole { x, y, top: grid.top, bottom: grid.bottom })
     }
   }
 
   combined(parallel.map(grid.northings, y => {
-    combined(grid.eastings.map(x => drill(events, dig, x, y, top)))
+    combined(grid.eastings.map(x => drill(events, dig, Hole {
+      x,
+      y,
+      top: grid.top,
+      bottom: grid.bottom,
+    })))
   }))
 }
 
@@ -169,7 +178,7 @@ fn measure_all(events: [Event], survey: Survey) -> List<(Text, Haul)> {
     result.size == digs.size and every number, dig in digs {
       events[dig] is :dig(name, pit)
         and result[number].0 == name
-        and identical(result[number].1, measure(events, dig, survey.grid_over(pit), survey.top))
+        and identical(result[number].1, measure(events, dig, survey.grid_over(pit)))
     }
   }
 
@@ -184,7 +193,7 @@ fn measure_all(events: [Event], survey: Survey) -> List<(Text, Haul)> {
   var hauls = List<(Text, Haul)>()
   for index, event in events {
     if event is :dig(name, pit) {
-      hauls.push((name, measure(events, index, survey.grid_over(pit), survey.top)))
+      hauls.push((name, measure(events, index, survey.grid_over(pit))))
     }
   }
 

@@ -4,29 +4,33 @@ part of column
 // If the hole passes under a plane at `top`, it does so nowhere else.
 proof fn plane_divides(hole: Hole, plane: Plane, top: Length) {
   require hole.bottom <= top <= hole.top
-  require top == hole.top or is_above(hole.point(top + 0.01), plane)
+  require top == hole.top or is_above(hole.point(just_above(top)), plane)
   require top == hole.bottom or not is_above(hole.point(top), plane)
 
   claim every z: Metres {
     if hole.has(z) { (z > top) == is_above(hole.point(z), plane) }
   } by {
-    if z > top { stays_above(hole, plane, top + 0.01, z) } else { stays_above(hole, plane, z, top) }
+    if z > top {
+      stays_above(hole, plane, just_above(top), z)
+    } else {
+      stays_above(hole, plane, z, top)
+    }
   }
 }
 
 // If the hole leaves a pit at `bottom`, it does so nowhere else.
 proof fn pit_divides(hole: Hole, pit: Pit, bottom: Length) {
   require hole.bottom <= bottom <= hole.top
-  require bottom == hole.top or pit.holds(hole.point(bottom + 0.01))
+  require bottom == hole.top or pit.holds(hole.point(just_above(bottom)))
   require bottom == hole.bottom or not pit.holds(hole.point(bottom))
 
   claim every z: Metres {
     if hole.has(z) { (z > bottom) == pit.holds(hole.point(z)) }
   } by {
     if z > bottom {
-      stays_held(hole.x, hole.y, pit, bottom + 0.01, z)
+      stays_held(hole, pit, just_above(bottom), z)
     } else {
-      stays_held(hole.x, hole.y, pit, z, bottom)
+      stays_held(hole, pit, z, bottom)
     }
   }
 }
@@ -38,9 +42,10 @@ proof fn stays_above(hole: Hole, plane: Plane, low: Length, high: Length) {
   planes_never_overhang(plane, hole.point(low), hole.point(high))
 }
 
-pub proof fn stays_held(x: Metres, y: Metres, pit: Pit, low: Metres, high: Metres) {
+// `high` may be just above the highest Length.
+pub proof fn stays_held(hole: Hole, pit: Pit, low: Metres, high: Metres) {
   require -200_000_000 <= low <= high <= 200_000_000
-  claim if pit.holds(Place { x, y, z: low }.point()) { pit.holds(Place { x, y, z: high }.point()) }
+  claim if pit.holds(hole.point(low)) { pit.holds(hole.point(high)) }
 
-  pit.narrows_downward(Place { x, y, z: low }.point(), Place { x, y, z: high }.point())
+  pit.narrows_downward(hole.point(low), hole.point(high))
 }

@@ -1,26 +1,30 @@
 // Lemmas for the proof of `drill`.
 part of volumes
 
+// The event at `dig` digs this pit. A lemma's lists may be of any length, but `lost_at` hands this
+// one to `rock_at`, which is ordinary code. No list that code can hold has more than 2^48 items.
+spec fn is_dig_of(events: [Event], dig: Int, pit: Pit) -> Bool {
+  0 <= dig < events.size <= 1 << 48 and events[dig] is :dig(_, its_pit) and identical(its_pit, pit)
+}
+
 // A hole loses all the rock in its part that's in the pit, and nothing below that.
-proof fn only_the_dug_part_loses_rock(events: [Event], dig: Int, pit: Pit, dug: Hole) {
-  require 0 <= dig < events.size <= 1 << 48,
-    events[dig] is :dig(_, its_pit) and identical(its_pit, pit)
-  require pit.floor <= dug.bottom
+proof fn only_the_dug_part_loses_rock(events: [Event], dig: Int, pit: Pit, hole: Hole, dug: Hole) {
+  require is_dig_of(events, dig, pit)
+  require dug == Hole { ..hole, bottom: dug.bottom } and hole.bottom <= dug.bottom
   require every z: Metres {
-    if pit.floor < z <= dug.top { dug.has(z) == pit.holds(dug.point(z)) }
+    if hole.has(z) { dug.has(z) == pit.holds(hole.point(z)) }
   }
 
   spec length = dug.top.units - dug.bottom.units
   claim every rock: Text {
-    lost_in_hole(events, dig, dug.x, dug.y, dug.top, rock) == range_list(0, length).count(depth => {
+    lost_in_hole(events, dig, hole, rock) == range_list(0, length).count(depth => {
       rock_at(events[..dig], dug.point(dug.top - Metres.units(depth))) == some(rock)
     })
   } by {
-    Hole { x, y, top, .. } = dug
-    full = top.units - pit.floor.units
+    full = hole.top.units - hole.bottom.units
     prove every depth in 0..full {
-      z = top - Metres.units(depth)
-      lost_at(events, dig, Place { x, y, z })
+      z = hole.top - Metres.units(depth)
+      lost_at(events, dig, hole, depth)
         == if depth < length { rock_at(events[..dig], dug.point(z)) } else { none }
     }
 
@@ -28,23 +32,14 @@ proof fn only_the_dug_part_loses_rock(events: [Event], dig: Int, pit: Pit, dug: 
   }
 }
 
-proof fn a_hole_outside_loses_nothing(
-  events: [Event],
-  dig: Int,
-  pit: Pit,
-  x: Metres,
-  y: Metres,
-  top: Length,
-) {
-  require 0 <= dig < events.size <= 1 << 48,
-    events[dig] is :dig(_, its_pit) and identical(its_pit, pit)
-  require not pit.holds(Place { x, y, z: top + 0.01 }.point())
+proof fn a_hole_outside_loses_nothing(events: [Event], dig: Int, pit: Pit, hole: Hole) {
+  require is_dig_of(events, dig, pit), not pit.holds(hole.point(just_above(hole.top)))
 
-  claim every rock: Text { lost_in_hole(events, dig, x, y, top, rock) == 0 }
+  claim every rock: Text { lost_in_hole(events, dig, hole, rock) == 0 }
 
-  prove every depth in 0..top.units - pit.floor.units {
-    lost_at(events, dig, Place { x, y, z: top - Metres.units(depth) }) is none
+  prove every depth in 0..hole.top.units - hole.bottom.units {
+    lost_at(events, dig, hole, depth) is none
   } by {
-    stays_held(x, y, pit, top - Metres.units(depth), top + 0.01)
+    stays_held(hole, pit, hole.top - Metres.units(depth), just_above(hole.top))
   }
 }
