@@ -1,9 +1,11 @@
 // Compares drilled cores with what the history predicts for the same holes.
+//
+// The spec functions in this file state the user's rules, which `is_fair_list` puts together. Those
+// that only serve a proof are in proofs/comparison.stet.
 import ./borehole { Depth, predict, rock_at_depth }
 import ./cores { Core, Logged }
 import ./geometry { Metres, Place }
 import ./history { Event }
-import ./language { empty }
 
 part proofs/comparison
 
@@ -40,138 +42,6 @@ pub spec fn is_in_order(list: [Disagreement]) -> Bool {
   }
 }
 
-fn compare(events: [Event], collar: Place, logged: Logged) -> List<Disagreement> {
-  claim every found in result { is_real(found, events, collar, logged) }
-  claim is_complete(result, events, collar, logged)
-  claim is_in_order(result)
-
-  predict(events, collar, logged.from, logged.to)
-    .filter(interval => interval.rock != logged.rock)
-    .map(interval => Disagreement {
-      from: interval.from,
-      to: interval.to,
-      drilled: logged.rock,
-      predicted: interval.rock,
-    })
-}
-
-pub fn disagreements(events: [Event], core: Core) -> List<Disagreement> {
-  claim every found in result {
-    any logged in core.log { is_real(found, events, core.collar, logged) }
-  }
-
-  claim every logged in core.log { is_complete(result, events, core.collar, logged) }
-  claim is_in_order(result)
-
-  core.log.flat_map(logged => compare(events, core.collar, logged))
-}
-
-// All the core that was logged from `top` down to `bottom` is in the list's disagreements.
-pub spec fn has_all_logged(list: [Disagreement], core: Core, top: Metres, bottom: Metres) -> Bool {
-  every depth: Metres {
-    if top <= depth < bottom and core.is_logged_at(depth) {
-      any found in list { found.from <= depth < found.to }
-    }
-  }
-}
-
-// The same as `is_thick_stretch`, given the list of all that differs.
-spec fn is_thick_in(
-  list: [Disagreement],
-  core: Core,
-  top: Depth,
-  bottom: Depth,
-  tolerance: Depth,
-) -> Bool {
-  has_all_logged(list, core, top, bottom) and core.centimetres_logged(top, bottom) > tolerance.units
-}
-
-spec fn is_in_thick_stretch(
-  found: Disagreement,
-  list: [Disagreement],
-  core: Core,
-  tolerance: Depth,
-) -> Bool {
-  any top: Depth {
-    any bottom: Depth {
-      top <= found.from and found.to <= bottom and is_thick_in(list, core, top, bottom, tolerance)
-    }
-  }
-}
-
-spec fn is_within_log(list: [Disagreement], core: Core) -> Bool {
-  every found in list {
-    any logged in core.log { logged.from <= found.from and found.to <= logged.to }
-  }
-}
-
-// Drops the stretches whose disagreements add up to no more than `tolerance`. Only logged core that
-// agrees ends a stretch, so that a thick one can't hide by being made of thin beds or short
-// samples.
-pub fn beyond_tolerance(
-  in_order: [Disagreement],
-  core: Core,
-  tolerance: Depth,
-) -> List<Disagreement> {
-  proved require is_in_order(in_order), is_within_log(in_order, core)
-
-  claim is_in_order(result)
-  claim every found in result { in_order.has(found) }
-
-  // A stretch that's thicker than the tolerance is kept whole, and nothing else is.
-  claim every top: Depth {
-    every bottom: Depth {
-      if is_thick_in(in_order, core, top, bottom, tolerance) {
-        has_all_logged(result, core, top, bottom)
-      }
-    }
-  }
-
-  claim every found in result { is_in_thick_stretch(found, in_order, core, tolerance) }
-  claim if tolerance == 0 { result == in_order }
-
-  var kept = List<Disagreement>(), start = 0, thickness = Metres(0)
-  for index, found in in_order {
-    invariant index < in_order.size or start == index
-
-    // The stretch that's being measured begins at `start`, and nothing in it agrees so far.
-    invariant is_break(in_order, core, start)
-    invariant start == index
-      or has_all_logged(in_order, core, in_order[start].from, in_order[index].from)
-    invariant thickness.units
-      == if start == index {
-        0
-      } else {
-        core.centimetres_logged(in_order[start].from, in_order[index].from)
-      }
-
-    // All that's above it has been settled.
-    invariant every each in kept { in_order[..start].has(each) }
-    invariant if tolerance == 0 { kept == in_order[..start] }
-    invariant every each in in_order[..start] {
-      kept.has(each) or is_only_in_thin(each, in_order, core, tolerance)
-    }
-
-    proof counts_all_logged(core, found.from, found.to)
-    thickness += found.to - found.from
-    if in_order.get(index + 1) is some(next) and core.lost_all(found.to, next.from) {
-      proof counts_add_up(core, in_order[start].from, found.to, next.from)
-      continue
-    }
-
-    if thickness > tolerance {
-      kept.extend(in_order[start..=index])
-    } else {
-      proof thin_stretch_stays_thin(in_order, core, start, index, tolerance)
-    }
-
-    start = index + 1
-    thickness = 0
-  }
-
-  kept
-}
-
 // The core was logged at this depth, as something that isn't predicted.
 pub spec fn differs_at(events: [Event], core: Core, depth: Metres) -> Bool {
   any logged in core.log {
@@ -179,6 +49,7 @@ pub spec fn differs_at(events: [Event], core: Core, depth: Metres) -> Bool {
   }
 }
 
+// This is the rule for `--tolerance`.
 // From `top` down to `bottom`, all the core that was logged differs from the history, and there are
 // more centimetres of it than the tolerance. Lost core makes no difference to either.
 pub spec fn is_thick_stretch(
@@ -191,6 +62,15 @@ pub spec fn is_thick_stretch(
   (every depth: Metres {
     if top <= depth < bottom and core.is_logged_at(depth) { differs_at(events, core, depth) }
   }) and core.centimetres_logged(top, bottom) > tolerance.units
+}
+
+// All the core that was logged from `top` down to `bottom` is in the list's disagreements.
+pub spec fn has_all_logged(list: [Disagreement], core: Core, top: Metres, bottom: Metres) -> Bool {
+  every depth: Metres {
+    if top <= depth < bottom and core.is_logged_at(depth) {
+      any found in list { found.from <= depth < found.to }
+    }
+  }
 }
 
 // The list has the whole of every thick stretch, once and in order, with the right rocks. It has
@@ -223,6 +103,32 @@ pub spec fn is_fair_list(
     }
 }
 
+fn compare(events: [Event], collar: Place, logged: Logged) -> List<Disagreement> {
+  claim every found in result { is_real(found, events, collar, logged) }
+  claim is_complete(result, events, collar, logged)
+  claim is_in_order(result)
+
+  predict(events, collar, logged.from, logged.to)
+    .filter(interval => interval.rock != logged.rock)
+    .map(interval => Disagreement {
+      from: interval.from,
+      to: interval.to,
+      drilled: logged.rock,
+      predicted: interval.rock,
+    })
+}
+
+pub fn disagreements(events: [Event], core: Core) -> List<Disagreement> {
+  claim every found in result {
+    any logged in core.log { is_real(found, events, core.collar, logged) }
+  }
+
+  claim every logged in core.log { is_complete(result, events, core.collar, logged) }
+  claim is_in_order(result)
+
+  core.log.flat_map(logged => compare(events, core.collar, logged))
+}
+
 // `tolerated` counts the disagreements that were left out.
 pub data Finding { listed: List<Disagreement>, tolerated: Int }
 
@@ -236,11 +142,72 @@ pub fn examine(events: [Event], core: Core, tolerance: Depth) -> Finding {
   all = disagreements(events, core)
   prove every top: Depth {
     every bottom: Depth {
-      is_thick_in(all, core, top, bottom, tolerance)
+      is_thick_by_list(all, core, top, bottom, tolerance)
         == is_thick_stretch(events, core, top, bottom, tolerance)
     }
   }
 
   listed = beyond_tolerance(all, core, tolerance)
   Finding { listed, tolerated: all.size - listed.size }
+}
+
+// Drops the stretches whose disagreements add up to no more than `tolerance`.
+fn beyond_tolerance(in_order: [Disagreement], core: Core, tolerance: Depth) -> List<Disagreement> {
+  proved require is_in_order(in_order), is_within_log(in_order, core)
+
+  claim is_in_order(result)
+  claim every found in result { in_order.has(found) }
+
+  // A stretch that's thicker than the tolerance is kept whole, and nothing else is.
+  claim every top: Depth {
+    every bottom: Depth {
+      if is_thick_by_list(in_order, core, top, bottom, tolerance) {
+        has_all_logged(result, core, top, bottom)
+      }
+    }
+  }
+
+  claim every found in result { is_inside_thick(found, in_order, core, tolerance) }
+  claim if tolerance == 0 { result == in_order }
+
+  var kept = List<Disagreement>(), first = 0
+  while first < in_order.size {
+    invariant is_settled_above(first, kept, in_order, core, tolerance)
+
+    Stretch { last, thickness } = stretch_from(first, in_order, core)
+    if thickness > tolerance {
+      kept.extend(in_order[first..=last])
+    } else {
+      proof thin_stretch_stays_thin(in_order, core, first, last, tolerance)
+    }
+
+    first = last + 1
+  }
+
+  kept
+}
+
+// `last` is the index of its last disagreement, and `thickness` doesn't count lost core.
+data Stretch { last: Int, thickness: Metres }
+
+// Follows a stretch down from the disagreement at `first`. Only logged core that agrees ends it, so
+// that a thick one can't hide by being made of thin beds or short samples.
+fn stretch_from(first: Int, in_order: [Disagreement], core: Core) -> Stretch {
+  proved require 0 <= first < in_order.size, is_in_order(in_order), is_within_log(in_order, core)
+
+  claim is_unbroken(in_order, core, first, result.last, result.thickness)
+  claim is_break(in_order, core, result.last + 1)
+
+  var last = first, thickness = in_order[first].to - in_order[first].from
+  proof counts_all_logged(core, in_order[first].from, in_order[first].to)
+  while in_order.get(last + 1) is some(next)
+      and core.is_lost_by_search(in_order[last].to, next.from) {
+    invariant is_unbroken(in_order, core, first, last, thickness)
+
+    proof stretch_goes_on(in_order, core, first, last, thickness)
+    thickness += next.to - next.from
+    last += 1
+  }
+
+  Stretch { last, thickness }
 }

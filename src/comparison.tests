@@ -1,5 +1,5 @@
 import ./cores { read_cores }
-import ./language { read_history }
+import ./language { empty, read_history }
 
 const beds = "deposit a to 0\ndeposit b 10 thick\ndeposit c 10 thick\n"
 

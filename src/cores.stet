@@ -45,14 +45,15 @@ pub spec fn Core.centimetres_logged(self, top: Metres, bottom: Metres) -> Int {
   range_list(top.units, bottom.units).count(depth => @is_logged_at(Metres.units(depth)))
 }
 
+// Nothing was logged from `top` down to `bottom`. This is the rule, and only claims use it.
 pub spec fn Core.is_lost(self, top: Metres, bottom: Metres) -> Bool {
   every depth: Metres {
     if top <= depth < bottom { not @is_logged_at(depth) }
   }
 }
 
-// Returns true if nothing was logged from `top` down to `bottom`.
-pub fn Core.lost_all(self, top: Metres, bottom: Metres) -> Bool {
+// Answers `is_lost` for the code, by searching the log by halves.
+pub fn Core.is_lost_by_search(self, top: Metres, bottom: Metres) -> Bool {
   claim result == @is_lost(top, bottom)
 
   next = @log.get(@log.partition_point(logged => logged.to <= top)) else return true
