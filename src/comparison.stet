@@ -49,9 +49,9 @@ pub spec fn differs_at(events: [Event], core: Core, depth: Metres) -> Bool {
   }
 }
 
-// This is the rule for `--tolerance`.
-// From `top` down to `bottom`, all the core that was logged differs from the history, and there are
-// more centimetres of it than the tolerance. Lost core makes no difference to either.
+// This is the rule for `--tolerance`. From `top` down to `bottom`, all the core that was logged
+// differs from the history, and there are more centimetres of it than the tolerance. Lost core
+// makes no difference to either.
 pub spec fn is_thick_stretch(
   events: [Event],
   core: Core,
@@ -199,9 +199,9 @@ fn stretch_from(first: Int, in_order: [Disagreement], core: Core) -> Stretch {
   claim is_break(in_order, core, result.last + 1)
 
   var last = first, thickness = in_order[first].to - in_order[first].from
-  proof counts_all_logged(core, in_order[first].from, in_order[first].to)
   while in_order.get(last + 1) is some(next)
       and core.is_lost_by_search(in_order[last].to, next.from) {
+    // The stretch so far runs from `first` to `last`, and `thickness` is all the core in it.
     invariant is_unbroken(in_order, core, first, last, thickness)
 
     proof stretch_goes_on(in_order, core, first, last, thickness)

@@ -27,6 +27,7 @@ proof fn pit_divides(hole: Hole, pit: Pit, bottom: Length) {
   claim every z: Metres {
     if hole.has(z) { (z > bottom) == pit.holds(hole.point(z)) }
   } by {
+    // The pit holds all above a point that it holds, and so nothing below one that it doesn't.
     if z > bottom {
       stays_held(hole, pit, just_above(bottom), z)
     } else {

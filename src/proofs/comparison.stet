@@ -136,8 +136,6 @@ proof fn stretch_goes_on(
     == thickness.units + next.to.units - next.from.units
 
   counts_all_logged(core, next.from, next.to)
-  counts_add_up(core, list[first].from, list[last].to, next.from)
-  counts_add_up(core, list[first].from, next.from, next.to)
 }
 
 // No stretch reaches past a break, so none that meets a thin one is any thicker.
