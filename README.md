@@ -1,11 +1,20 @@
 # quarry
 
-Keeps your idea of the ground as a short history of deposits, tilts, faults, erosion, digs and
-fills. To find the rock at a point, it undoes the events from newest to oldest. From that it draws
-cross sections, predicts boreholes, lists disagreements with the cores that you drilled, and
-measures how much of each rock a dig takes.
+This is a command-line program for a quarry's geologist. You write your idea of the ground as a
+short history of the beds that were laid down, and of the tilts, faults and erosion since. The
+program finds the rock at any point by undoing those events, from the newest to the oldest. From
+that it draws cross sections, predicts boreholes, lists disagreements with the cores that you
+drilled, and measures how much of each rock a dig takes.
 
-To build it, run `stet build`. That writes tmp/main, which the examples below call `quarry`.
+## A first example
+Run `stet build` in this folder, which builds the program as tmp/main. Then ask what rock the
+example history has at 0 m east and 0 m north, at an elevation of 50 m.
+
+    $ tmp/main at examples/quarry.history 0 0 50
+    oolite
+
+All the examples below run from this folder too, and `tmp/main --help` lists the commands. The
+program calls itself `quarry` in its messages.
 
 ## Writing a history
 Write one event on each line, oldest first. A `#` starts a comment. This is examples/quarry.history:
@@ -29,8 +38,8 @@ Write one event on each line, oldest first. A `#` starts a comment. This is exam
 | `fault SENSE SLIP dip ANGLE toward BEARING through X Y Z` | Slides the side above the plane along it. SENSE is `normal` (down the dip), `reverse` (up it), `left` or `right` (lateral). If the plane is vertical, the side that it dips toward slides. For oblique slip, write two faults on one plane. |
 | `erode to Z` | Takes away everything above that elevation. |
 | `erode dip ANGLE toward BEARING through X Y Z` | Takes away everything above a sloping plane. |
-| `dig NAME to Z wall ANGLE around X Y  X Y  X Y ...` | Digs a pit, with a level floor at that elevation inside the corners. Its walls lean outward at ANGLE from the horizontal, from 10 to 90. They curve round the corners, and rise without end. |
-| `fill NAME with ROCK to Z` | Backfills that dig alone: every empty place inside its walls, from its floor up to that elevation. |
+
+Two more events, `dig` and `fill`, are under [Digs and fills](#digs-and-fills).
 
 X runs east, Y runs north and Z is the elevation, as the ground lay when the event happened. Lengths
 are in metres and angles in degrees, with at most two decimals. A bearing is clockwise from north,
@@ -42,40 +51,12 @@ measured from that surface, even if a bed lies lower in a hollow. But an `erode 
 the rock except backfill leaves no new level, though it still cuts the backfill.
 
 **Boundaries.** A point on a bed's top belongs to that bed, a point on an erosion surface isn't
-eroded, and a point on a fault belongs to the side that didn't slide. A point on a dig's floor
-stays, but a point on its wall goes, so cuts that share a wall leave no film between them. A point
-on a fill's wall or top gets its rock, and one on its floor doesn't. "On" means within a micrometre.
-
-**Digs.** examples/pit.history is the same ground, with these lines at the end:
-
-    dig strip to 64 wall 35 around 10 -10  90 -10  90 50  50 50  50 35  10 35
-    dig bench to 30 wall 75 around 25 5  75 5  75 25  25 25
-    fill bench with spoil to 34
-
-Each dig has its own one-word name, which can't be `(all)`. Its outline has three or more corners,
-and may run either way round and be concave, but can't repeat a corner, or cross or touch itself.
-Later tilts and faults carry the hollow along, and later deposits fill it, as they do every other
-empty place.
-
-**Fills.** To backfill one pit and leave the others open, write a `fill`. Nothing spills or settles.
-The walls bound a fill even where they stand in the air, or in another pit, and so does the floor.
-So a fill can stand above the ground, or hang over a deeper cut. Like any bed, it never replaces
-rock that's already there, so a second fill lies on top of the first.
-
-The dig has to be on an earlier line, with no tilt or fault since, even one that doesn't move the
-pit. Z has to be above the dig's floor. A fill is refused if a deposit, or an earlier fill of the
-same dig, has already filled to its Z or higher. A later `erode to` below that level lowers it, and
-any later dig or sloping erosion cancels it. Other fills that lay nothing are accepted.
-
-A later deposit may lie below a fill's top. Later events move and cut backfill like any rock. Its
-name counts as deposited on the fill's line, even if the fill lays nothing.
+eroded, and a point on a fault belongs to the side that didn't slide. "On" means within a micrometre.
 
 ## Asking about it
-`at` names the rock at X Y Z, or prints `empty`. `trace` shows how it got there.
+`at` names the rock at X Y Z, as above, or prints `empty`. `trace` shows how that rock got there.
 
-    $ quarry at examples/quarry.history 0 0 50
-    oolite
-    $ quarry trace examples/quarry.history 0 0 50
+    $ tmp/main trace examples/quarry.history 0 0 50
     line  undone                                               x     y      z
           (today)                                           0.00  0.00  50.00
       11  erode dip 2 toward E through 0 0 78
@@ -88,7 +69,7 @@ name counts as deposited on the fill's line, even if the fill lays nothing.
 
 `section` draws the ground between two places. `--columns` and `--rows` set its size.
 
-    $ quarry section examples/quarry.history --from 0 0 --to 300 0 --top 80 --bottom 0
+    $ tmp/main section examples/quarry.history --from 0 0 --to 300 0 --top 80 --bottom 0
     From (0.00, 0.00) to (300.00, 0.00)
     Columns are 5 m apart, and rows 4 m
 
@@ -126,7 +107,7 @@ name counts as deposited on the fill's line, even if the fill lays nothing.
 `borehole` predicts a vertical hole, from its collar's X Y Z and its depth. If the collar is above
 the ground, the first interval is `empty`.
 
-    $ quarry borehole examples/quarry.history 170 0 74 60
+    $ tmp/main borehole examples/quarry.history 170 0 74 60
      from     to  thickness  top z  rock
      0.00   1.94       1.94  74.00  empty
      1.94   8.00       6.06  72.06  gravel
@@ -145,16 +126,11 @@ and write `empty` for a cavity.
       40    44.5  limestone
       44.5  45.7  empty
 
-A core is checked against today's ground. If its rock has since been dug, name the dig, as
-examples/pit.cores does. It's then checked against the ground as it lay just before that dig.
-
-    core BH1 at 40 20 72 before strip
-
 Every disagreement is listed, unless you give a `--tolerance`. That leaves out each stretch whose
 disagreeing lengths add up to no more than it. A stretch ends only at logged core that agrees, or at
 the core's end. Lost core neither ends it nor adds to its thickness.
 
-    $ quarry check examples/quarry.history examples/quarry.cores --tolerance 0.1
+    $ tmp/main check examples/quarry.history examples/quarry.cores --tolerance 0.1
     core   from     to  drilled  predicted
     BH2   44.50  45.70  empty    limestone
     BH3   28.50  31.39  oolite   sandstone
@@ -162,10 +138,55 @@ the core's end. Lost core neither ends it nor adds to its thickness.
     2 disagreements, over 4.09 m of the 145.28 m logged in 3 cores.
     That leaves out 2 within the tolerance of 0.10 m.
 
+`check` exits with 1 if it lists a disagreement. Any command exits with 2 for a mistake in a file or
+in its arguments, or if its answer couldn't be written.
+
+## Digs and fills
+These two events record your own work in the quarry.
+
+| Event | What it does |
+|-|-|
+| `dig NAME to Z wall ANGLE around X Y  X Y  X Y ...` | Digs a pit, with a level floor at that elevation inside the corners. Its walls lean outward at ANGLE from the horizontal, from 10 to 90. They curve round the corners, and rise without end. |
+| `fill NAME with ROCK to Z` | Backfills that dig alone: every empty place inside its walls, from its floor up to that elevation. |
+
+**Digs.** The file examples/pit.history is the same ground, with these lines at the end:
+
+    dig strip to 64 wall 35 around 10 -10  90 -10  90 50  50 50  50 35  10 35
+    dig bench to 30 wall 75 around 25 5  75 5  75 25  25 25
+    fill bench with spoil to 34
+
+Each dig has its own one-word name, which can't be `(all)`. Its outline has three or more corners,
+and may run either way round and be concave, but can't repeat a corner, or cross or touch itself.
+Later tilts and faults carry the hollow along, and later deposits fill it, as they do every other
+empty place.
+
+**Fills.** To backfill one pit and leave the others open, write a `fill`. Nothing spills or settles.
+The walls bound a fill even where they stand in the air, or in another pit, and so does the floor.
+So a fill can stand above the ground, or hang over a deeper cut. Like any bed, it never replaces
+rock that's already there, so a second fill lies on top of the first.
+
+The dig has to be on an earlier line, with no tilt or fault since, even one that doesn't move the
+pit. Z has to be above the dig's floor. A fill is refused if a deposit, or an earlier fill of the
+same dig, has already filled to its Z or higher. A later `erode to` below that level lowers it, and
+any later dig or sloping erosion cancels it. Other fills that lay nothing are accepted.
+
+A later deposit may lie below a fill's top. Later events move and cut backfill like any rock. Its
+name counts as deposited on the fill's line, even if the fill lays nothing.
+
+**Their boundaries.** A point on a dig's floor stays, but a point on its wall goes, so cuts that
+share a wall leave no film between them. A point on a fill's wall or top gets its rock, and one on
+its floor doesn't.
+
+**Older cores.** A core is checked against today's ground. If its rock has since been dug, name the
+dig, as examples/pit.cores does. It's then checked against the ground as it lay just before that dig.
+
+    core BH1 at 40 20 72 before strip
+
+## Measuring a dig
 `volumes` says how much of each rock each dig takes, from the ground as it lay just before it. So
 overlapping digs never count rock twice, and backfill that's dug again counts like any rock.
 
-    $ quarry volumes examples/pit.history --top 76
+    $ tmp/main volumes examples/pit.history --top 76
     dig    rock       cubic metres
     strip  gravel         63284.50
     strip  sandstone       9213.60
@@ -193,64 +214,76 @@ The top has to be above every floor. Put it just above the ground, since the air
 dig also takes rock a centimetre above it, a line after the table says so, as in
 `strip also takes rock above the top.`
 
-The exit code is 1 if `check` lists a disagreement, and 2 for a mistake in a file or in the command,
-or if the answer couldn't be written.
-
 ## What's proved, and what's only tested
-Proved, for every history:
-- Every point gets one rock name or is empty, and the backward search gives what the events mean
-  when they're taken one at a time.
-- An event never moves or cuts rock that formed after it. Wherever the older events left no rock of
-  their own, the ground is what the newer ones would have made alone.
+"Proved" means that a computer has checked a mathematical argument that covers every history.
+"Tested" means that the program gave the right answers on the cases that were tried. Some of those
+were worked by hand, and many are random histories, whose answers came from a second, separately
+written model of the ground. Neither can tell you whether your history is true of your quarry.
+
+### Proved
+The proofs begin once your files have been read, and end before the answer is printed. They take
+the trigonometry on trust. Within those bounds, all of this holds.
+
+**The ground**
+- Every point has one rock or is empty. Working backward from today gives the same answer as
+  applying the events one at a time, oldest first.
+- An event never moves or cuts rock that formed after it.
 - A deposit never replaces rock, and erosion never adds or changes any.
 - A dig takes all the rock within its walls and above its floor, and changes nothing else.
 - A fill lays its rock in every empty place within its walls, from its floor up to its top. It never
-  replaces rock, and changes nothing outside its walls, on or below its floor, or above its top.
-- Taking the fills out changes nothing outside their walls, wherever later events carry those, given
-  that each bed keeps its top.
-- A predicted borehole's intervals cover its whole depth without gaps or overlaps. At every whole
-  centimetre of depth, it shows the rock that's at that point.
-- A trace undoes the events one at a time, each from where the last one left the point. It stops at
-  the deposit or the fill that made the point's rock. For an empty point, it stops at the erosion or
-  the dig that last took rock from it, or goes all the way back if it never held any.
-- A section's points are evenly spaced, each coordinate to the nearest centimetre.
-- A core's log is in order of depth, with no overlaps.
+  replaces rock, and changes nothing anywhere else.
+- If you take the fills out of a history, and every bed keeps its top, nothing changes outside their
+  walls, wherever later events carry those.
+
+**Traces, boreholes and sections**
+- A trace undoes the events one at a time, and stops at the deposit or the fill that made the
+  point's rock. For an empty point, it stops at the erosion or the dig that last took rock from it,
+  or goes all the way back if it never held any.
+- A predicted borehole covers its whole depth without gaps or overlaps. At every whole centimetre of
+  depth, it has the rock that's at that point.
+- A section's points are evenly spaced, to the nearest centimetre. That it draws the right rock at
+  each is only tested.
+
+**Checking cores**
+- A log that's accepted is in order of depth, with no overlaps.
 - With no tolerance, `check` finds every logged centimetre that differs from the history, and no
   other. With one, it finds the whole of each stretch that has more disagreeing core than that,
   however the log is divided, and nothing else.
-- Each core's disagreements name the right two rocks, run down the hole, and never repeat or
-  overlap. Their total in metres is the sum of their lengths, and the check passes just when there
-  are none.
-- In each hole that `volumes` reads, it counts just the centimetres of each rock that are there
-  before the dig and not after it, from the top to the floor. A dig's volume of a rock is the sum
-  over its holes, times a square's area, and its total is the exact sum of its rows.
-- `volumes` finds that a dig takes rock above the top just when, at one of its holes, the dig takes
-  rock a centimetre above the top. It looks no higher, so having no warning doesn't show that the
+- Each disagreement has the rock that you logged and the one that's predicted. A core's
+  disagreements run down the hole and never overlap. The total is the sum of their lengths, and the
+  check passes just when there are none.
+
+**Volumes**
+- Every dig is measured, oldest first. A valid history is refused just when it has no dig, or
+  `--top` isn't above every floor.
+- The holes are at the centres of squares, and none is read twice for one dig. Each counts just the
+  centimetres of each rock that are there before the dig and not after it, from the top to the floor.
+- The volume given for a dig's rock is the sum over its holes, times a square's area, and the dig's
+  total is the exact sum of its rocks. That's an estimate of the true volume, and nothing is proved
+  about how close it is.
+- A dig is found to take rock above the top just when, at one of its holes, it takes rock a
+  centimetre above the top. Nothing higher is looked at, so having no warning doesn't show that the
   top is high enough. A sloping wall can be in the air there, and still cut a hill or a face above.
-- `volumes` measures every dig, oldest first. It refuses a valid history only if there's no dig, or
-  the top isn't above every floor, and it always refuses those.
 
-The proofs don't show that a command finishes, or how soon. `volumes` is timed on large quarries,
-against their digs alone. The proofs also stop at these places, and the rest is only tested.
-- **The geometry.** The proofs take as given how a place becomes floating-point numbers, which side
-  of a plane or of a dig's wall it's on, and where a tilt or a fault moves it. So the micrometre at
-  a boundary is only tested, from both sides and across the whole map. The geometry is compared with
-  cases worked by hand, and with a separate model that runs random histories forward.
-- **Which holes `volumes` reads.** They're proved to be at the squares' centres, each once. That
-  they include every centre which the dig reaches is only tested, against holes over a wider area.
-- **What goes in.** Reading the files and the command line is only tested. That includes refusing a
-  mistyped line, a bad outline, a bad fill or a total's name, and giving a fill or an older core the
-  dig that it names.
-- **Where `T thick` is measured from.** The proofs take each bed's top as given. Working it out from
-  a thickness is only tested, by examples and on random histories. That includes that taking the
-  fills out of an accepted history leaves each bed's top where it was.
-- **What comes out.** The proofs end before anything is printed. What `at`, `trace`, `borehole`,
-  `section` and `check` print is compared with the model on random histories. That includes which
-  lines of a trace give a position, a section's symbols and key, and the counts and the logged
-  length in a check. The table of `volumes`, with its list of rocks, its `(all)` rows and its
-  warnings, is compared with holes before and after each dig, on random histories. A section's ruler
-  and the exit codes are tested by examples.
+### Only tested
+- **The trigonometry.** It's only tested that a tilt or a fault moves rock to the right place, and
+  that a point is put on the right side of a bed's top, a fault, an erosion surface or a pit's wall.
+  That includes the micrometre at a boundary, which is tried from both sides and across the map.
+- **Reading what you wrote.** It's only tested that your files and commands are understood as you
+  meant them, and that a mistyped line, a bad outline or a bad fill is refused. The same goes for
+  matching a fill or an older core to the dig that it names.
+- **Where `T thick` is measured from.** Working out a bed's top from its thickness is only tested,
+  and so is that taking out the fills leaves each top where it was.
+- **That `volumes` misses no hole.** It's only tested that it reads every square whose centre the
+  dig reaches.
+- **What's printed.** The tables and drawings are compared with the second model on random
+  histories, and the table of `volumes` with boreholes before and after each dig. That covers a
+  section's symbols and key, the positions in a trace, and the counts in a check. It also covers
+  which rocks `volumes` lists, its `(all)` rows and its warnings. A section's ruler and the exit
+  codes are tested by examples, as are the commands on this page.
+- **How long it takes.** Nothing proves that a command finishes, or how soon. The commands are tried
+  on very large histories, and `volumes` is timed on large quarries.
 
-It's checked at run time that lengths and depths are in range, that a logged interval ends deeper
-than it starts, that a section has a width and a height, that a cell is whole metres, and that a
-plane or a wall doesn't lean past the vertical.
+A few things are checked each time that the program runs, and it stops if one is wrong. Lengths and
+depths have to be in range, a logged interval has to end deeper than it starts, a section needs a
+width and a height, a cell has to be whole metres, and no plane or wall may lean past the vertical.
