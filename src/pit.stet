@@ -28,7 +28,8 @@ pub fn Pit.extent(self, z: F64) -> (MapPoint, MapPoint) {
 
 // This is the rule for what a pit holds. A point on the floor isn't in it. One on a wall is, unlike
 // at any other boundary, so that cuts which share a wall leave no film between them.
-pub fn Pit.holds(self, point: Point) -> Bool {
+// It's inline because every point is asked about every dig and fill.
+pub inline fn Pit.holds(self, point: Point) -> Bool {
   claim result
     == (is_higher(point.z, F64(@floor)) and @outline.distance(point.xy()) <= @reach(point.z))
 
